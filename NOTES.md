@@ -1,0 +1,16 @@
+# Notes
+
+## Open questions about the spec
+- **Does a repeat count when the condition rejects the first clean ascent?** We say no. The first clean ascent is found in the whole log, and the condition is then asked about that one. So a route sent in 2024 and repeated in 2026 isn't in "since 2026". Any other answer would count it at a date that isn't its first.
+- **What is a band?** We take it to be one row of the conversion chart: a narrow run of difficulty that has at least one grade of each system, and just one of the coarsest. A round trip can't always return the very same grade, since the systems have different numbers of grades.
+- **Whose filter applies when a coach looks?** Both. A climber may put a condition on a share, and the coach's own condition can only narrow that. A share with no condition covers all of the climber's sends.
+- **Is a top rope without falls or rests clean?** We say yes, as the spec only rules out falls and rests. So a later lead of that route is a repeat, and `style != "top_rope"` leaves the route out.
+- **When is "last spring"?** The latest spring that has ended, by northern seasons of whole months (spring is March to May) and by the date in UTC. A climber in the south should name a month or a date.
+
+## Rules that must always hold
+1. A route counts once in my pyramid, at the date of my first clean ascent of it.
+2. An ascent on which I fell or rested never counts.
+3. A harder grade never converts to one below an easier grade's.
+4. A grade that's converted to another system and back is in the band it started in.
+5. My pyramid never counts an ascent that my condition rejects.
+6. Nobody sees my pyramid unless I'm sharing it with them now, and nobody else's ascents are in it.
