@@ -1,0 +1,30 @@
+// The tables, and where accounts are kept.
+import server/db
+import server/idempotency_sql
+import server/members_sql
+import server/session_sql
+
+pub const accounts: members_sql.Accounts = members_sql.Accounts {}
+
+pub type Migrations {}
+
+// At startup the server runs any of these that it hasn't run before. To change a table, add a step
+// at the end, and never edit one that has run.
+pub Migrations is db.Schema {
+  steps = [
+    // Another app has another id, so neither starts on the other's database.
+    db.app_id("ae94170a78b461c0"),
+    members_sql.create_table,
+    session_sql.create_table,
+    idempotency_sql.create_table,
+    db.step(
+      "create_profile",
+      """
+        create table profile (
+          id text primary key references st_member on delete cascade,
+          name text not null,
+          role text not null check (role in ('climber', 'coach')))
+        """,
+    ),
+  ]
+}
