@@ -2,7 +2,7 @@
 import json { Json }
 import sql { Row }
 import server/account
-import server/http { Anyone, NoLimit, Request, Response }
+import server/http { Anyone, NoLimit, Request, Response, SignedIn }
 import server/members
 import server/verbs { Verbs }
 import ./access
@@ -10,7 +10,12 @@ import ./database { accounts }
 
 pub fn add_routes(edit router: http.Router<Text>) {
   // These hash a password, so they get a longer time limit. server/members limits their rate.
-  router.with(members.slow, group => { group.write("POST /join", join) })
+  router.with(members.slow, group => {
+    group.write("POST /join", join)
+    group.write("POST /login", log_in)
+  })
+
+  router.write("POST /logout", log_out)
 }
 
 type Role = climber | coach
@@ -26,4 +31,14 @@ fn join(_: Anyone<NoLimit>, request: Request, new: NewAccount) -> Response {
     tx.insert(access.new_profile(member), profile)
     http.json(201, json.encode(profile))
   })
+}
+
+fn log_in(_: Anyone<NoLimit>, request: Request) -> Response {
+  members.log_in(request, members.login_in(request, "name"), accounts, (_, member) => {
+    http.json(200, json.object().put("name", member.name).finish())
+  })
+}
+
+fn log_out(caller: SignedIn<Text>, request: Request) -> Response {
+  members.log_out(request, caller, accounts)
 }

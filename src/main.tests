@@ -33,3 +33,19 @@ test "anyone can join as a climber or a coach, under a name that's free" {
     expect join("bo", "admin").status() == 400
   })
 }
+
+fn climber(name: Str) -> TestClient { as_user(name).with_login(join(name, "climber")) }
+
+fn log_in(name: Str) -> TestClient {
+  as_user(name).with_login(anonymous().post("/login", credentials(name).finish()))
+}
+
+test "logging in takes the password, and logging out ends just that session" {
+  with_server(() => {
+    (phone, laptop) = (climber("ann"), log_in("ann"))
+    expect anonymous().post("/login", `{"name":"ann","password":"a wrong guess"}`).status() == 401
+    expect phone.post("/logout", "").status() == 204
+    expect phone.post("/logout", "").status() == 401
+    expect laptop.post("/logout", "").status() == 204
+  })
+}
