@@ -11,10 +11,12 @@ import server/members_sql
 import server/session
 import server/session_sql
 import ./accounts
+import ./charts
 import ./database
 
 fn add_routes(edit router: http.Router<Text>) {
   accounts.add_routes(edit router)
+  charts.add_routes(edit router)
   router.health("/healthz", () => true)
 }
 

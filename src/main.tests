@@ -49,3 +49,14 @@ test "logging in takes the password, and logging out ends just that session" {
     expect laptop.post("/logout", "").status() == 204
   })
 }
+
+// ## Grades
+
+test "anyone can see how the systems line up" {
+  with_server(() => {
+    charts = anonymous().get("/systems")
+    expect charts.text_at("0.system") == "french" and charts.text_at("1.system") == "yds"
+    expect charts.json_at("0.bands.11") == `["6b","6b+"]`
+    expect charts.json_at("1.bands.11") == `["5.10c","5.10d"]`
+  })
+}
