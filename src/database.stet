@@ -26,5 +26,25 @@ pub Migrations is db.Schema {
           role text not null check (role in ('climber', 'coach')))
         """,
     ),
+    db.step(
+      "create_ascent",
+      """
+        create table ascent (
+          id bigserial primary key,
+          climber_id text not null references st_member on delete cascade,
+          crag text not null,
+          route text not null,
+          route_key text not null,
+          discipline text not null,
+          outdoors boolean not null,
+          system text not null,
+          grade text not null,
+          style text not null,
+          falls integer not null check (falls >= 0),
+          rests integer not null check (rests >= 0),
+          date date not null);
+        create index ascent_by_climber on ascent (climber_id, date, id)
+        """,
+    ),
   ]
 }

@@ -11,12 +11,14 @@ import server/members_sql
 import server/session
 import server/session_sql
 import ./accounts
+import ./ascents
 import ./charts
 import ./database
 
 fn add_routes(edit router: http.Router<Text>) {
   accounts.add_routes(edit router)
   charts.add_routes(edit router)
+  ascents.add_routes(edit router)
   router.health("/healthz", () => true)
 }
 

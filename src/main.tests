@@ -1,9 +1,10 @@
 // These tests run the real server beside an empty database, on a simulated network and clock. The
 // clock starts on 2027-03-01.
-import json
+import json { Json }
 import keys { FakeKeys }
+import tasks
 import server/db { Schema }
-import server/scenarios { Reply, TestClient, anonymous, as_user }
+import server/scenarios { Reply, TestClient, anonymous, as_user, wait }
 import server/test_db
 
 with scenarios
@@ -58,5 +59,107 @@ test "anyone can see how the systems line up" {
     expect charts.text_at("0.system") == "french" and charts.text_at("1.system") == "yds"
     expect charts.json_at("0.bands.11") == `["6b","6b+"]`
     expect charts.json_at("1.bands.11") == `["5.10c","5.10d"]`
+  })
+}
+
+// ## The log
+
+data Climb is Json {
+  crag: Text = "Siurana",
+  route: Text,
+  discipline: Text = "sport",
+  outdoors: Bool = true,
+  system: Text = "french",
+  grade: Text = "6a",
+  style: Text = "redpoint",
+  falls: Int = 0,
+  rests: Int = 0,
+  date: Text = "2026-06-01",
+}
+
+fn send(client: TestClient, climb: Climb) -> Reply { client.post("/ascents", json.encode(climb)) }
+
+// Returns the ascent's id.
+fn log(client: TestClient, climb: Climb) -> Int {
+  reply = send(client, climb)
+  expect reply.status() == 201
+  reply.int_at("id")
+}
+
+test "a climber lists their own ascents, latest first, and deletes only their own" {
+  with_server(() => {
+    (ann, bo) = (climber("ann"), climber("bo"))
+    id = log(ann, Climb { route: " Mandragora ", grade: "7B+" })
+    _ = log(ann, Climb { route: "Viagraman", date: "2025-01-01" })
+    listed = ann.get("/ascents")
+    expect listed.int_at("items.size") == 2
+    expect listed.text_at("items.0.route") == "Mandragora"
+    expect listed.text_at("items.0.grade") == "7b+"
+    expect bo.get("/ascents").int_at("items.size") == 0
+    expect anonymous().get("/ascents").status() == 401
+    expect bo.delete("/ascents/{id}").status() == 404
+    expect ann.delete("/ascents/{id}").status() == 204
+    expect ann.get("/ascents").int_at("items.size") == 1
+  })
+}
+
+test "an ascent that can't be right is refused, and the reply names the field" {
+  with_server(() => {
+    ann = climber("ann")
+    refused: List<(Str, Climb)> = [
+      ("route", Climb { route: " " }),
+      ("route", Climb { route: "é".repeat(101) }),
+      ("grade", Climb { route: "A", grade: "5.10a" }),
+      ("system", Climb { route: "A", system: "hueco", grade: "V3" }),
+      ("system", Climb { route: "A", discipline: "boulder" }),
+      ("style", Climb { route: "A", style: "aid" }),
+      ("falls", Climb { route: "A", falls: -1 }),
+      ("date", Climb { route: "A", date: "2027-03-02" }),
+      ("date", Climb { route: "A", date: "0000-01-01" }),
+    ]
+    for (field, climb) in refused {
+      reply = send(ann, climb)
+      expect reply.status() == 400 and reply.text_at("field") == field
+    }
+
+    expect send(ann, Climb { route: "A\u{0}" }).status() == 400
+    expect ann.get("/ascents").int_at("items.size") == 0
+
+    wait(1h)  // It's now the 2nd in Kiribati.
+    expect send(ann, Climb { route: "é".repeat(100), date: "2027-03-02" }).status() == 201
+  })
+}
+
+test "a retry doesn't log an ascent twice, even if a reply is lost" {
+  with_server(() => {
+    ann = climber("ann").with_header("idempotency-key", "k")
+    _ = simulate(only: [:lost_reply], () => send(ann, Climb { route: "A" }))
+    expect send(ann, Climb { route: "A" }).status() == 201
+    expect ann.get("/ascents").int_at("items.size") == 1
+  })
+}
+
+// This is much quicker than logging them.
+fn copy_every_ascent(times: Int) {
+  with db.Pool = db.new_pool(), db.Db = test_db.of_scene() {
+    _ = db.execute("""
+      insert into ascent (climber_id, crag, route, route_key, discipline, outdoors, system, grade,
+        style, falls, rests, date)
+      select climber_id, crag, route, route_key, discipline, outdoors, system, grade,
+        style, falls, rests, date
+      from ascent, generate_series(1, {times})
+      """)
+  }
+}
+
+test "when two ascents race for a log's last place, only one gets it" {
+  set_time_limit(120s)
+  with_server(() => {
+    ann = climber("ann")
+    _ = log(ann, Climb { route: "A" })
+    copy_every_ascent(49_998)
+    statuses = tasks.map_index(2, _ => send(ann, Climb { route: "B" }).status())
+    expect statuses.has(201) and statuses.has(409)
+    expect send(climber("bo"), Climb { route: "B" }).status() == 201
   })
 }
