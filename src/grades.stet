@@ -97,11 +97,34 @@ pub Grade is Equal
 
 pub fn Grade.name(self) -> Str { @system.bands()[@band][@step] }
 
+spec fn is_rising(grades: [Grade]) -> Bool {
+  every at in 1..grades.size { grades[at - 1].is_easier_than(grades[at]) }
+}
+
 // Returns all of the system's grades, easiest first.
 pub fn System.grades(self) -> List<Grade> {
+  claim every grade: Grade { result.has(grade) == (grade.system == self) }
+  claim is_rising(result)
+
   var grades = List<Grade>()
   for band, names in @bands() {
-    for step in 0..names.size { grades.push(Grade { system: self, band, step }) }
+    invariant every grade: Grade {
+      grades.has(grade) == (grade.system == self and grade.band < band)
+    }
+
+    invariant is_rising(grades)
+
+    for step in 0..names.size {
+      invariant every grade: Grade {
+        grades.has(grade)
+          == (grade.system == self
+            and (grade.band < band or (grade.band == band and grade.step < step)))
+      }
+
+      invariant is_rising(grades)
+
+      grades.push(Grade { system: self, band, step })
+    }
   }
 
   grades
@@ -125,6 +148,7 @@ pub fn Grade.is_easier_than(self, other: Grade) -> Bool {
 
 // Returns none if one system is for roped climbs and the other is for boulders.
 pub fn Grade.convert(self, to: System) -> Grade? {
+  claim never panics
   claim (result is not none) == (@system.family == to.family)
   claim if result is some(converted) { converted.system == to and converted.band == @band }
 
@@ -133,10 +157,12 @@ pub fn Grade.convert(self, to: System) -> Grade? {
   Grade { system: to, band: @band, step }
 }
 
+const max_steps = 4  // in the fullest cell of a chart
+
 // A band is cut into `from` equal steps, and also into `to`. This returns the one of the second cut
 // that holds the middle of `step`. On an edge it's the easier, so a conversion doesn't flatter.
 fn matching_step(step: Size, from: Size, to: Size) -> Size {
-  require step < from and to > 0
+  require step < from <= max_steps and 0 < to <= max_steps
   claim result < to
   claim if from == to { result == step }
 

@@ -1,0 +1,138 @@
+// Which ascents count, and how they stack up.
+import time { Date }
+import ./climbs { Style }
+import ./grades { Grade, System }
+
+// One ascent in a log. `is_wanted` says whether the pyramid's condition accepts it.
+pub data Entry {
+  route_key: Text,
+  grade: Grade,
+  style: Style,
+  falls: Int,
+  rests: Int,
+  date: Date,
+  is_wanted: Bool,
+}
+
+// `latest` is the day on which the newest of these routes was first sent.
+pub data Level { grade: Grade, routes: Int, latest: Date? }
+
+// ## The rules
+
+spec fn was_clean(entry: Entry) -> Bool {
+  entry.falls == 0 and entry.rests == 0 and entry.style != :attempt
+}
+
+// Of two ascents on one day, the first is the one that's earlier in the log.
+spec fn is_no_later(log: [Entry], at: Int, other: Int) -> Bool {
+  log[at].date < log[other].date or (log[at].date == log[other].date and at <= other)
+}
+
+spec fn is_first_clean(log: [Entry], at: Int) -> Bool {
+  0 <= at < log.size and was_clean(log[at]) and every other in 0..log.size {
+    if was_clean(log[other]) and log[other].route_key == log[at].route_key {
+      is_no_later(log, at, other)
+    }
+  }
+}
+
+spec fn counts(log: [Entry], at: Int) -> Bool { is_first_clean(log, at) and log[at].is_wanted }
+
+spec fn counted(log: [Entry]) -> [Entry] {
+  range_list(0, log.size).filter(at => counts(log, at)).map(at => log[at])
+}
+
+spec fn describes(level: Level, sends: [Entry]) -> Bool {
+  dates = sends
+    .filter(send => send.grade.convert(level.grade.system) == level.grade)
+    .map(send => send.date)
+  level.routes == dates.size and match level.latest {
+    some(latest) => dates.has(latest) and every date in dates { date <= latest }
+    none => dates.size == 0
+  }
+}
+
+pub proof fn no_route_counts_twice(log: [Entry], one: Size, another: Size) {
+  require counts(log, one) and counts(log, another) and one != another
+
+  claim log[one].route_key != log[another].route_key
+}
+
+pub proof fn falls_rests_and_rejected_ascents_never_count(log: [Entry], at: Size) {
+  require at < log.size
+  require log[at].falls > 0 or log[at].rests > 0 or not log[at].is_wanted
+
+  claim not counts(log, at)
+}
+
+// ## Building a pyramid
+
+// Returns a level for each grade from the hardest that was sent down to the easiest. `log` has to
+// include the ascents that aren't wanted, or a repeat could pass for a first ascent.
+pub fn build(log: [Entry], system: System) -> List<Level> {
+  claim every level in result {
+    level.grade.system == system and describes(level, counted(log))
+  }
+
+  claim every send in counted(log) {
+    if send.grade.convert(system) is some(grade) {
+      any level in result { level.grade == grade }
+    }
+  }
+
+  claim every at in 1..result.size { result[at].grade.is_easier_than(result[at - 1].grade) }
+
+  sends = first_sends(log)
+  without_empty_ends(system.grades().reversed().map(grade => level_of(grade, sends)))
+}
+
+fn first_sends(log: [Entry]) -> List<Entry> {
+  claim result == counted(log)
+
+  firsts = first_clean_by_route(log)
+  var sends = List<Entry>()
+  for at, entry in log {
+    if entry.is_wanted and firsts.get(entry.route_key) == at { sends.push(entry) }
+  }
+
+  sends
+}
+
+// Returns where each route's first clean ascent is in the log.
+fn first_clean_by_route(log: [Entry]) -> Map<Text, Size> {
+  claim every at in 0..log.size {
+    (result.get(log[at].route_key) == at) == is_first_clean(log, at)
+  }
+
+  var firsts = Map<Text, Size>()
+  for at, entry in log {
+    invariant every route, first in firsts {
+      first < at and log[first].route_key == route and was_clean(log[first])
+    }
+
+    invariant every other in 0..at {
+      if was_clean(log[other]) {
+        firsts.get(log[other].route_key) is some(first) and is_no_later(log, first, other)
+      }
+    }
+
+    if entry.falls != 0 or entry.rests != 0 or entry.style is :attempt { continue }
+    if firsts.get(entry.route_key) is some(first) and log[first].date <= entry.date { continue }
+    firsts[entry.route_key] = at
+  }
+
+  firsts
+}
+
+fn level_of(grade: Grade, sends: [Entry]) -> Level {
+  claim result.grade == grade and describes(result, sends)
+
+  dates = sends.filter(send => send.grade.convert(grade.system) == grade).map(send => send.date)
+  Level { grade, routes: dates.size, latest: dates.max() }
+}
+
+fn without_empty_ends(levels: [Level]) -> List<Level> {
+  top = levels.find_where(level => level.routes > 0) else return []
+  bottom = levels.find_last_where(level => level.routes > 0) else panic("the top has routes")
+  copy levels[top..bottom + 1]
+}
