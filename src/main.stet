@@ -14,11 +14,13 @@ import ./accounts
 import ./ascents
 import ./charts
 import ./database
+import ./reports
 
 fn add_routes(edit router: http.Router<Text>) {
   accounts.add_routes(edit router)
   charts.add_routes(edit router)
   ascents.add_routes(edit router)
+  reports.add_routes(edit router)
   router.health("/healthz", () => true)
 }
 

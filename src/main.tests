@@ -163,3 +163,58 @@ test "when two ascents race for a log's last place, only one gets it" {
     expect send(climber("bo"), Climb { route: "B" }).status() == 201
   })
 }
+
+// ## Pyramids
+
+// Returns a pyramid's levels, as in "6b:1 6a+:0 6a:2".
+fn drawn(reply: Reply) -> Text {
+  expect reply.status() == 200
+  levels = List.filled_by(reply.int_at("levels.size"), at => {
+    "{reply.text_at("levels.{at}.grade")}:{reply.int_at("levels.{at}.routes")}"
+  })
+
+  levels.join(" ")
+}
+
+test "a pyramid has a climber's own sends, in the system that they pick" {
+  with_server(() => {
+    (ann, bo) = (climber("ann"), climber("bo"))
+    expect ann.get("/pyramid?system=yds").body == `{"system":"yds","routes":0,"levels":[]}`
+
+    _ = log(ann, Climb { route: "A", grade: "6b" })
+    _ = log(ann, Climb { route: "B", system: "yds", grade: "5.10a" })
+    _ = log(ann, Climb { route: "C", system: "uiaa", grade: "VI+" })
+    _ = log(ann, Climb { route: "D", grade: "8a", falls: 3 })
+    _ = log(ann, Climb { route: "E", grade: "8a", rests: 1 })
+    _ = log(ann, Climb { route: "F", grade: "8a", style: "attempt" })
+    _ = log(ann, Climb { route: "G", discipline: "boulder", system: "font", grade: "7A" })
+    _ = log(bo, Climb { route: "A", grade: "9a", date: "2020-01-01" })
+    expect drawn(ann.get("/pyramid?system=french")) == "6b:1 6a+:0 6a:2"
+    expect drawn(ann.get("/pyramid?system=yds")) == "5.10c:1 5.10b:0 5.10a:2"
+    expect drawn(ann.get("/pyramid?system=hueco")) == "V6:1"
+    expect ann.get("/pyramid?system=french").int_at("routes") == 3
+    expect ann.get("/pyramid").status() == 400 and ann.get("/pyramid?system=uk").status() == 400
+    expect anonymous().get("/pyramid?system=french").status() == 401
+  })
+}
+
+test "a route counts once, and its next clean ascent takes over if the first is deleted" {
+  with_server(() => {
+    ann = climber("ann")
+    _ = log(ann, Climb { route: "La Rambla", date: "2026-06-01" })
+    first = log(ann, Climb { crag: "siurana", route: "la  rambla", date: "2025-06-01" })
+    expect drawn(ann.get("/pyramid?system=french")) == "6a:1"
+    expect ann.get("/pyramid?system=french").text_at("levels.0.latest") == "2025-06-01"
+    _ = ann.delete("/ascents/{first}")
+    expect ann.get("/pyramid?system=french").text_at("levels.0.latest") == "2026-06-01"
+  })
+}
+
+test "ascents of one route that are logged at once count once" {
+  with_server(() => {
+    ann = climber("ann")
+    _ = tasks.map_index(4, at => log(ann, Climb { route: "A", date: "2026-06-0{4 - at}" }))
+    pyramid = ann.get("/pyramid?system=french")
+    expect drawn(pyramid) == "6a:1" and pyramid.text_at("levels.0.latest") == "2026-06-01"
+  })
+}

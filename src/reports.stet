@@ -1,0 +1,52 @@
+// The routes that show a pyramid.
+import json { Json }
+import sql { Row }
+import time { Date }
+import server/db { Tx }
+import server/http { SignedIn }
+import server/verbs { Verbs }
+import ./access
+import ./climbs { Style }
+import ./grades { System }
+import ./pyramid { Entry }
+
+pub fn add_routes(edit router: http.Router<Text>) { router.query("GET /pyramid", show_own) }
+
+data Choices is http.Query { system: System }
+
+data Report is Json { system: System, routes: Int, levels: List<ReportLine> }
+data ReportLine is Json { grade: Text, routes: Int, latest: Date? }
+
+fn show_own(climber: SignedIn<Text>, edit tx: Tx, choices: Choices) -> Report {
+  log = tx.all<Logged>("select * from {access.own_ascents(climber)} order by id")
+  levels = pyramid.build(log.map(logged => logged.entry(is_wanted: true)), choices.system)
+  Report {
+    system: choices.system,
+    routes: levels.sum(level => level.routes),
+    levels: levels.map(level => {
+      ReportLine { grade: level.grade.name(), routes: level.routes, latest: level.latest }
+    }),
+  }
+}
+
+data Logged is Row {
+  route_key: Text,
+  system: System,
+  grade: Text,
+  style: Style,
+  falls: Int,
+  rests: Int,
+  date: Date,
+}
+
+fn Logged.entry(self, is_wanted: Bool) -> Entry {
+  Entry {
+    route_key: @route_key,
+    grade: @system.grade_named(@grade) else panic("a grade is checked before it's saved"),
+    style: @style,
+    falls: @falls,
+    rests: @rests,
+    date: @date,
+    is_wanted,
+  }
+}
