@@ -79,11 +79,12 @@ fn log_ascent(climber: SignedIn<Text>, edit tx: Tx, new: NewAscent) -> Created<A
 
   route_key = climbs.route_key(new.discipline.family, new.crag, new.route)
   Created(row.required(tx.execute_one<Ascent>("""
-    insert into {log}
-      (crag, route, route_key, discipline, outdoors, system, grade, style, falls, rests, date)
-    values ({unicode.trim(new.crag)}, {unicode.trim(new.route)}, {route_key}, {new.discipline},
-      {new.outdoors}, {new.system}, {grade.name()}, {new.style}, {new.falls}, {new.rests},
-      {new.date})
+    insert into {log} (crag, crag_folded, route, route_folded, route_key,
+      discipline, outdoors, system, grade, style, falls, rests, date)
+    values ({unicode.trim(new.crag)}, {climbs.folded(new.crag)},
+      {unicode.trim(new.route)}, {climbs.folded(new.route)}, {route_key},
+      {new.discipline}, {new.outdoors}, {new.system}, {grade.name()}, {new.style},
+      {new.falls}, {new.rests}, {new.date})
     returning *
     """)))
 }

@@ -21,11 +21,12 @@ pub Style is Json, Row
 // Returns what all ascents of one route have in common, however its names were typed. It's a hash
 // so that a whole log of them is small.
 pub fn route_key(family: Family, crag: Str, route: Str) -> Text {
-  names: List<Text> = [family.name, comparable(crag), comparable(route)]
+  names: List<Text> = [family.name, folded(crag), folded(route)]
   codec.hex(sha256.sha256(json.encode(names)))
 }
 
-fn comparable(name: Str) -> Text {
+// Returns the form in which names of crags and routes are compared.
+pub fn folded(name: Str) -> Text {
   var spaced = ""
   for char in name.chars {
     // Phones type a curly apostrophe, where keyboards type a straight one.

@@ -33,7 +33,9 @@ pub Migrations is db.Schema {
           id bigserial primary key,
           climber_id text not null references st_member on delete cascade,
           crag text not null,
+          crag_folded text not null,
           route text not null,
+          route_folded text not null,
           route_key text not null,
           discipline text not null,
           outdoors boolean not null,

@@ -143,10 +143,10 @@ test "a retry doesn't log an ascent twice, even if a reply is lost" {
 fn copy_every_ascent(times: Int) {
   with db.Pool = db.new_pool(), db.Db = test_db.of_scene() {
     _ = db.execute("""
-      insert into ascent (climber_id, crag, route, route_key, discipline, outdoors, system, grade,
-        style, falls, rests, date)
-      select climber_id, crag, route, route_key, discipline, outdoors, system, grade,
-        style, falls, rests, date
+      insert into ascent (climber_id, crag, crag_folded, route, route_folded, route_key,
+        discipline, outdoors, system, grade, style, falls, rests, date)
+      select climber_id, crag, crag_folded, route, route_folded, route_key,
+        discipline, outdoors, system, grade, style, falls, rests, date
       from ascent, generate_series(1, {times})
       """)
   }
@@ -216,5 +216,97 @@ test "ascents of one route that are logged at once count once" {
     _ = tasks.map_index(4, at => log(ann, Climb { route: "A", date: "2026-06-0{4 - at}" }))
     pyramid = ann.get("/pyramid?system=french")
     expect drawn(pyramid) == "6a:1" and pyramid.text_at("levels.0.latest") == "2026-06-01"
+  })
+}
+
+// ## Conditions
+
+fn query(condition: Str, system: Str = "french") -> Text {
+  "?system={system}&condition={condition.percent_encode()}"
+}
+
+fn pyramid_of(client: TestClient, condition: Str, system: Str = "french") -> Text {
+  drawn(client.get("/pyramid{query(condition, system)}"))
+}
+
+// Each route has a grade of its own, so a pyramid shows which were counted.
+fn climber_with_sends(name: Str) -> TestClient {
+  client = climber(name)
+  climbs = [
+    Climb { route: "Easy", system: "yds", grade: "5.9", discipline: "trad", style: "onsight" },
+    Climb { route: "Old", grade: "5c+", date: "2026-02-28" },
+    Climb { route: "New", crag: "Céüse", grade: "6a", date: "2026-03-01", style: "flash" },
+    Climb { route: "Pink", crag: "The Gym", system: "uiaa", grade: "VII-", outdoors: false },
+    Climb { route: "Project", grade: "7a", falls: 2 },
+    Climb { route: "Old", grade: "5c+", date: "2026-09-01" },
+  ]
+  for climb in climbs { _ = log(client, climb) }
+  client
+}
+
+test "a pyramid counts just the first clean ascents that its condition accepts" {
+  with_server(() => {
+    ann = climber_with_sends("ann")
+    expect pyramid_of(ann, " ") == "6a+:1 6a:1 5c+:1 5c:1"
+    expect pyramid_of(ann, `discipline = "sport" and outdoors`) == "6a:1 5c+:1"
+    expect pyramid_of(ann, `style in ("onsight", "flash")`) == "6a:1 5c+:0 5c:1"
+    expect pyramid_of(ann, `not outdoors or system = "yds"`) == "6a+:1 6a:0 5c+:0 5c:1"
+    expect pyramid_of(ann, `crag = "CÉÜSE"`) == "6a:1"
+    expect pyramid_of(ann, `route contains "INK"`) == "6a+:1"
+    expect pyramid_of(ann, `crag = "'; drop table ascent; --"`) == ""
+    expect pyramid_of(ann, "falls > 0 or rests > 0") == ""
+
+    // The repeat of Old is in this period, but its first clean ascent isn't.
+    expect pyramid_of(ann, "date >= 2026-03-01") == "6a+:1 6a:1 5c+:0 5c:1"
+  })
+}
+
+test "a condition compares grades by difficulty, as the pyramid shows them" {
+  with_server(() => {
+    ann = climber_with_sends("ann")
+    expect pyramid_of(ann, `grade >= "5.10a"`, "yds") == "5.10b:1 5.10a:1"
+    expect pyramid_of(ann, `"5.10a" > grade`, "yds") == "5.9:2"
+    expect pyramid_of(ann, `grade > "5c" and grade <= "6A"`) == "6a:1 5c+:1"
+    expect pyramid_of(ann, `grade in ("5c", "6a+")`) == "6a+:1 6a:0 5c+:0 5c:1"
+    expect pyramid_of(ann, `grade != "6a+"`) == "6a:1 5c+:1 5c:1"
+    expect pyramid_of(ann, `grade < "1"`) == ""
+    expect pyramid_of(ann, "grade = 18", "ewbank") == "18:1"
+  })
+}
+
+test "a condition that names an unknown field, grade or choice is refused" {
+  with_server(() => {
+    ann = climber_with_sends("ann")
+    refused = [
+      `weather = "dry"`,
+      `climber_id != ""`,
+      `route_key != ""`,
+      `crag_folded = "siurana"`,
+      `partner.name = "bo"`,
+      `^grade = "6a"`,
+      `grade >= "5.10a"`,
+      `grade like "6a"`,
+      "grade = style",
+      `style != "toprope"`,
+      `"ice" = discipline`,
+      `system in ("yds", "uk")`,
+      `falls = "none"`,
+      "outdoors and",
+      "crag = \"\u{0}\"",
+      "{"(".repeat(5000)}outdoors",
+      "{"not ".repeat(4000)}outdoors",
+    ]
+    for condition in refused { expect ann.get("/pyramid{query(condition)}").status() == 400 }
+    expect ann.get("/pyramid{query(`weather = "dry"`)}").contains("weather")
+  })
+}
+
+test "values at Postgres's limits don't break a condition" {
+  with_server(() => {
+    ann = climber_with_sends("ann")
+    expect ann.get("/pyramid{query("date > 0000-01-01")}").status() == 400  // It has no year 0.
+    for condition in ["date > 0001-01-01", "date <= 9999-12-31", "falls < 99999999999999999999"] {
+      expect pyramid_of(ann, condition) == "6a+:1 6a:1 5c+:1 5c:1"
+    }
   })
 }

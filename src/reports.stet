@@ -7,19 +7,23 @@ import server/http { SignedIn }
 import server/verbs { Verbs }
 import ./access
 import ./climbs { Style }
+import ./conditions
 import ./grades { System }
 import ./pyramid { Entry }
 
 pub fn add_routes(edit router: http.Router<Text>) { router.query("GET /pyramid", show_own) }
 
-data Choices is http.Query { system: System }
+data Choices is http.Query { system: System, condition: Text = "" }
 
 data Report is Json { system: System, routes: Int, levels: List<ReportLine> }
 data ReportLine is Json { grade: Text, routes: Int, latest: Date? }
 
 fn show_own(climber: SignedIn<Text>, edit tx: Tx, choices: Choices) -> Report {
-  log = tx.all<Logged>("select * from {access.own_ascents(climber)} order by id")
-  levels = pyramid.build(log.map(logged => logged.entry(is_wanted: true)), choices.system)
+  ascents = access.own_ascents(climber).read_only()
+  filter = conditions.read(choices.condition, choices.system)
+  wanted = conditions.accepted_ids(edit tx, ascents, filter)
+  log = tx.all<Logged>("select * from {ascents} order by id")
+  levels = pyramid.build(log.map(logged => logged.entry(wanted.has(logged.id))), choices.system)
   Report {
     system: choices.system,
     routes: levels.sum(level => level.routes),
@@ -30,6 +34,7 @@ fn show_own(climber: SignedIn<Text>, edit tx: Tx, choices: Choices) -> Report {
 }
 
 data Logged is Row {
+  id: Int,
   route_key: Text,
   system: System,
   grade: Text,

@@ -1,0 +1,162 @@
+// Reads a climber's condition, and asks the database which ascents it accepts.
+import error
+import filters { Comparison, Filter, Operand, Value }
+import sql { Row }
+import time { Date }
+import server/db { Tx }
+import server/db_query { column }
+import ./access { Ascents }
+import ./climbs { Discipline, Style }
+import ./grades { Grade, System }
+
+// Reads a formula such as `outdoors and grade >= "6a"`, whose grades are in `system`.
+pub fn read(formula: Str, system: System) -> Filter {
+  if formula.is_blank() { return filters.everything() }
+  resolve(filters.parse(formula), system)
+}
+
+// Returns the ids of the ascents in `log` that pass the filter. Fails with 400 if it names a field
+// that the log doesn't have.
+pub fn accepted_ids(edit tx: Tx, log: sql.Rows<Ascents>, filter: Filter) -> Set<Int> {
+  query = db_query.build("ascents", filter, [], _ => describe(log))
+  Set.of(tx.all<Int>("select id from {query.rows<Accepted>()}"))
+}
+
+data Accepted is Row { id: Int }
+
+// ## The fields
+
+data Fields is Row {
+  id: Int,
+  crag: Text,
+  crag_folded: Text,
+  route: Text,
+  route_folded: Text,
+  discipline: Text,
+  outdoors: Bool,
+  system: Text,
+  grade: Text,  // as `code_of` writes it
+  style: Text,
+  falls: Int,
+  rests: Int,
+  date: Date,
+}
+
+fn describe(log: sql.Rows<Ascents>) -> db_query.Table {
+  rows: sql.Rows<Fields> = """
+    select id, crag, crag_folded, route, route_folded, discipline, outdoors, system,
+      system || ' ' || grade as grade, style, falls, rests, date
+    from {log}
+    """
+
+  db_query.table(
+    rows,
+    fields: [
+      column("id", :int),
+      column<Fields>("crag", :text).compared_by(column("crag_folded", :text), folded),
+      column<Fields>("route", :text).compared_by(column("route_folded", :text), folded),
+      column("discipline", :text),
+      column("outdoors", :bool),
+      column("system", :text),
+      column("grade", :text),
+      column("style", :text),
+      column("falls", :int),
+      column("rests", :int),
+      column("date", :date),
+    ],
+    rule: filters.everything(),  // `log` has only what the viewer may see.
+  )
+}
+
+fn folded(value: Value) -> Value {
+  if value is :text(name) { :text(climbs.folded(name)) } else { value }
+}
+
+fn code_of(grade: Grade) -> Text { "{grade.system.name} {grade.name()}" }
+
+// ## Grades and choices
+// As text, "5.9" is above "5.10a". So a test of `grade` is replaced by the list of all the grades
+// that pass it once they're converted. A misspelled choice, which would match nothing, is refused.
+
+// `filters.parse` has limited the depth.
+fn resolve(filter: Filter, system: System) -> Filter {
+  match filter {
+    :all_of(parts) => :all_of(parts.map(part => resolve(part, system)))
+    :any_of(parts) => :any_of(parts.map(part => resolve(part, system)))
+    :none_of(parts) => :none_of(parts.map(part => resolve(part, system)))
+    :compare(left, comparison, right) if is_grade(left) => {
+      limit = grade_in(right, system)
+      grades_where(left, system, grade => holds(grade, comparison, limit))
+    }
+    :compare(left, comparison, right) if is_grade(right) => {
+      limit = grade_in(left, system)
+      grades_where(right, system, grade => holds(limit, comparison, grade))
+    }
+    :one_of(field, values) if is_grade(field) => {
+      listed = values.map(value => grade_in(:value(value), system))
+      grades_where(field, system, grade => listed.has(grade))
+    }
+    :compare(field, :equal, :value(value)) | :compare(:value(value), :equal, field) => {
+      check_choice(field, value)
+      filter
+    }
+    :one_of(field, values) => {
+      for value in values { check_choice(field, value) }
+      filter
+    }
+    :compare(_, _, _) | :is_null(_) | :exists(_, _) => filter
+  }
+}
+
+fn is_grade(operand: Operand) -> Bool { operand is :field(name) and name.text == "grade" }
+
+fn grade_in(operand: Operand, system: System) -> Grade {
+  grade = match operand {
+    :value(:text(name)) => system.grade_named(name)
+    :value(:int(number)) => system.grade_named("{number}")
+    else => none
+  }
+
+  grade else fail error.bad_request("compare grade with a grade of the {system} system, in quotes")
+}
+
+fn holds(left: Grade, comparison: Comparison, right: Grade) -> Bool {
+  match comparison {
+    :equal => left == right
+    :less => left.is_easier_than(right)
+    :at_most => not right.is_easier_than(left)
+    :greater => right.is_easier_than(left)
+    :at_least => not left.is_easier_than(right)
+    :contains | :starts_with | :like => {
+      fail error.bad_request("compare grade by =, !=, <, <=, >, >= or in")
+    }
+  }
+}
+
+const every_grade: List<Grade> = System.all.flat_map(system => system.grades())
+
+fn grades_where<E>(field: Operand, system: System, passes: fn(Grade) -> Bool fails E) -> Filter {
+  var codes = List<Value>()
+  for grade in every_grade {
+    if grade.convert(system) is some(shown) and passes(shown) { codes.push(:text(code_of(grade))) }
+  }
+
+  :one_of(field, codes)
+}
+
+fn check_choice(field: Operand, value: Value) {
+  (:field(name), :text(word)) = (field, value) else return
+  match name.text {
+    "discipline" =>
+      error.check(Discipline.from_name(word) is not none, "a discipline is sport, trad or boulder")
+    "style" => error.check(
+      Style.from_name(word) is not none,
+      "a style is onsight, flash, redpoint, top_rope or attempt",
+    )
+    "system" => error.check(
+      System.from_name(word) is not none,
+      "a system is french, yds, uiaa, ewbank, font or hueco",
+    )
+    else => {}
+  }
+}
