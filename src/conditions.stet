@@ -8,6 +8,25 @@ import server/db_query { column }
 import ./access { Ascents }
 import ./climbs { Discipline, Style }
 import ./grades { Grade, System }
+import ./phrases
+
+// Returns the formula for what a climber typed, which is either plain words or a formula already.
+pub fn formula_for(typed: Str, today: Date) -> Text {
+  if phrases.to_formula(typed, today) is some(formula) { return formula }
+
+  // The parser's own message only helps someone who meant to write a formula.
+  _ = filters.parse(typed) catch e {
+    if typed.find_in(formula_signs) is not none { fail e }
+    fail error.bad_request(
+      "those words weren't understood; try some like: sport routes outdoors since last spring",
+      code: "unknown_words",
+    )
+  }
+
+  typed
+}
+
+const formula_signs = ascii_set(`=<>("`)
 
 // Reads a formula such as `outdoors and grade >= "6a"`, whose grades are in `system`.
 pub fn read(formula: Str, system: System) -> Filter {

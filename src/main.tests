@@ -179,7 +179,8 @@ fn drawn(reply: Reply) -> Text {
 test "a pyramid has a climber's own sends, in the system that they pick" {
   with_server(() => {
     (ann, bo) = (climber("ann"), climber("bo"))
-    expect ann.get("/pyramid?system=yds").body == `{"system":"yds","routes":0,"levels":[]}`
+    expect ann.get("/pyramid?system=yds").body
+      == `{"system":"yds","condition":"","routes":0,"levels":[]}`
 
     _ = log(ann, Climb { route: "A", grade: "6b" })
     _ = log(ann, Climb { route: "B", system: "yds", grade: "5.10a" })
@@ -308,5 +309,17 @@ test "values at Postgres's limits don't break a condition" {
     for condition in ["date > 0001-01-01", "date <= 9999-12-31", "falls < 99999999999999999999"] {
       expect pyramid_of(ann, condition) == "6a+:1 6a:1 5c+:1 5c:1"
     }
+  })
+}
+
+test "a condition can be in plain words, and the reply says how they were read" {
+  with_server(() => {
+    ann = climber_with_sends("ann")
+    reply = ann.get("/pyramid{query("sport routes outdoors since last spring without falls")}")
+    expect drawn(reply) == "6a:1"
+    expect reply.text_at("condition")
+      == `discipline = "sport" and outdoors and date >= 2026-03-01 and falls = 0`
+    expect pyramid_of(ann, "onsights or flashes in 2026") == "6a:1 5c+:0 5c:1"
+    expect ann.get("/pyramid{query("sport routes on granite")}").text_at("code") == "unknown_words"
   })
 }

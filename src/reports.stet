@@ -15,17 +15,20 @@ pub fn add_routes(edit router: http.Router<Text>) { router.query("GET /pyramid",
 
 data Choices is http.Query { system: System, condition: Text = "" }
 
-data Report is Json { system: System, routes: Int, levels: List<ReportLine> }
+// `condition` is the formula that was applied, which shows how plain words were read.
+data Report is Json { system: System, condition: Text, routes: Int, levels: List<ReportLine> }
 data ReportLine is Json { grade: Text, routes: Int, latest: Date? }
 
 fn show_own(climber: SignedIn<Text>, edit tx: Tx, choices: Choices) -> Report {
   ascents = access.own_ascents(climber).read_only()
-  filter = conditions.read(choices.condition, choices.system)
+  formula = conditions.formula_for(choices.condition, time.date(Clock.now()))
+  filter = conditions.read(formula, choices.system)
   wanted = conditions.accepted_ids(edit tx, ascents, filter)
   log = tx.all<Logged>("select * from {ascents} order by id")
   levels = pyramid.build(log.map(logged => logged.entry(wanted.has(logged.id))), choices.system)
   Report {
     system: choices.system,
+    condition: formula,
     routes: levels.sum(level => level.routes),
     levels: levels.map(level => {
       ReportLine { grade: level.grade.name(), routes: level.routes, latest: level.latest }

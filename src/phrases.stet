@@ -1,0 +1,137 @@
+// Turns plain words, such as "sport routes outdoors since last spring", into a formula. A formula
+// is made only of this module's own text and of dates, so nothing that was typed can change its
+// shape.
+import time { Date, YearMonth }
+
+// Neighboring clauses on one topic are alternatives, as in "sport and trad". Every limit applies.
+type Topic = discipline | style | place | period | limit
+
+data Clause { topic: Topic, formula: Text }
+
+// Returns none unless every word is understood, since skipping one would count the wrong ascents.
+pub fn to_formula(text: Str, today: Date) -> Text? {
+  spaced = text.lower_ascii().replace(",", " ")
+  var words = Words { all: spaced.words().list() }, groups = List<List<Clause>>()
+  while not words.are_used_up() {
+    if words.eat(fillers) { continue }
+    if words.eat(["and"]) {
+      if words.are_used_up() { return none }
+      continue
+    }
+
+    is_alternative = words.eat(["or"])
+    clause = try words.clause(today)
+    if clause.topic != :limit and groups.last() is some(group) and group[0].topic == clause.topic {
+      groups[groups.size - 1].push(clause)
+      continue
+    }
+
+    // "sport or outdoors" and "sport flashes and trad onsights" need a formula's parentheses.
+    is_repeated = clause.topic != :limit and groups.any(group => group[0].topic == clause.topic)
+    if is_alternative or is_repeated { return none }
+    groups.push([clause])
+  }
+
+  groups.map(either).join(" and ")
+}
+
+const fillers: [Str] = ["all", "ascents", "climbs", "problems", "routes", "sends"]
+
+fn either(clauses: List<Clause>) -> Text {
+  joined = clauses.map(clause => clause.formula).join(" or ")
+  if clauses.size > 1 { "({joined})" } else { joined }
+}
+
+type Words { all: List<Str>, at: Size = 0 }
+
+fn Words.are_used_up(self) -> Bool { @at == @all.size }
+
+// Moves past the first of these phrases that comes next, and returns whether one did.
+fn Words.eat(edit self, phrases: [Str]) -> Bool {
+  for phrase in phrases {
+    wanted = phrase.words().list()
+    if @all[@at..].first_items(wanted.size) == wanted {
+      @at += wanted.size
+      return true
+    }
+  }
+
+  false
+}
+
+const fixed_clauses: [([Str], Topic, Str)] = [
+  (["sport"], :discipline, `discipline = "sport"`),
+  (["trad"], :discipline, `discipline = "trad"`),
+  (["boulder", "boulders", "bouldering"], :discipline, `discipline = "boulder"`),
+  (["onsight", "onsights"], :style, `style = "onsight"`),
+  (["flash", "flashes"], :style, `style = "flash"`),
+  (["redpoint", "redpoints"], :style, `style = "redpoint"`),
+  (["top rope", "top ropes"], :style, `style = "top_rope"`),
+  (["outdoor", "outdoors"], :place, "outdoors"),
+  (["indoor", "indoors"], :place, "not outdoors"),
+  (["without falls or rests", "without rests or falls"], :limit, "falls = 0 and rests = 0"),
+  (["without falls"], :limit, "falls = 0"),
+  (["without rests"], :limit, "rests = 0"),
+]
+
+fn Words.clause(edit self, today: Date) -> Clause? {
+  for (phrases, topic, formula) in fixed_clauses {
+    if @eat(phrases) { return Clause { topic, formula } }
+  }
+
+  if @eat(["since"]) {
+    return Clause { topic: :limit, formula: "date >= {(try @period(today)).first}" }
+  }
+
+  if @eat(["before"]) {
+    return Clause { topic: :limit, formula: "date < {(try @period(today)).first}" }
+  }
+
+  _ = @eat(["in", "on"])
+  period = try @period(today)
+  Clause { topic: :period, formula: "date >= {period.first} and date <= {period.last}" }
+}
+
+// ## Periods
+
+data Period { first: Date, last: Date }
+
+// Each season's names and its first month, in the northern hemisphere.
+const last_seasons: [([Str], Int)] = [
+  (["last spring"], 3),
+  (["last summer"], 6),
+  (["last autumn", "last fall"], 9),
+  (["last winter"], 12),
+]
+
+fn Words.period(edit self, today: Date) -> Period? {
+  for (phrases, first_month) in last_seasons {
+    if @eat(phrases) { return last_season(first_month, today) }
+  }
+
+  if @eat(["this year"]) { return whole_year(today.year) }
+  if @eat(["last year"]) { return whole_year(today.year - 1) }
+  if @eat(["this month"]) { return months_from(today.year_month(), 1) }
+  if @eat(["last month"]) {
+    return months_from(try today.year_month().plus_months(-1), 1)
+  }
+
+  word = try @all.get(@at)
+  @at += 1
+  if Date.parse(word) is some(day) { return Period { first: day, last: day } }
+  if YearMonth.parse(word) is some(month) { return months_from(month, 1) }
+  if word.size == 4 { whole_year(try word.to_int()) } else { none }
+}
+
+// Returns the latest such season that has ended.
+fn last_season(first_month: Int, today: Date) -> Period? {
+  latest_start = try today.year_month().plus_months(-3)
+  months_back = (latest_start.month - first_month).floor_mod(12)
+  months_from(try latest_start.plus_months(-months_back), 3)
+}
+
+fn whole_year(year: Int) -> Period? { months_from((try Date.of(year, 1, 1)).year_month(), 12) }
+
+fn months_from(start: YearMonth, count: Int) -> Period? {
+  Period { first: start.first_day(), last: (try start.plus_months(count - 1)).last_day() }
+}
