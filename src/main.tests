@@ -1,5 +1,6 @@
 // These tests run the real server beside an empty database, on a simulated network and clock. The
 // clock starts on 2027-03-01.
+import csv
 import json { Json }
 import keys { FakeKeys }
 import tasks
@@ -321,5 +322,27 @@ test "a condition can be in plain words, and the reply says how they were read" 
       == `discipline = "sport" and outdoors and date >= 2026-03-01 and falls = 0`
     expect pyramid_of(ann, "onsights or flashes in 2026") == "6a:1 5c+:0 5c:1"
     expect ann.get("/pyramid{query("sport routes on granite")}").text_at("code") == "unknown_words"
+  })
+}
+
+// ## Sheets
+
+fn cells(reply: Reply) -> List<Text> {
+  csv.rows(reply.body.trim_prefix("\u{feff}"), ',').map(row => row.join("|"))
+}
+
+test "a pyramid downloads as a sheet, under the same condition" {
+  with_server(() => {
+    ann = climber_with_sends("ann")
+    sheet = ann.get("/pyramid.csv{query("outdoors since last spring")}")
+    expect sheet.header("content-type") == "text/csv; charset=utf-8"
+    expect sheet.header("content-disposition").contains(`attachment; filename="pyramid-french.csv"`)
+    expect cells(sheet)
+      == ["Grade (french)|Routes|Latest first send", "6a|1|2026-03-01", "5c+|0|", "5c|1|2026-06-01"]
+    expect cells(ann.get("/pyramid.csv?system=font")) == ["Grade (font)|Routes|Latest first send"]
+    expect ann.get("/pyramid.csv{query("weather")}").status() == 400
+
+    _ = log(ann, Climb { route: "Slab", grade: "1" })
+    expect cells(ann.get("/pyramid.csv?system=yds")).last() == "'5.0|1|2026-06-01"
   })
 }

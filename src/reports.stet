@@ -1,9 +1,11 @@
 // The routes that show a pyramid.
+import csv
 import json { Json }
 import sql { Row }
 import time { Date }
 import server/db { Tx }
 import server/http { SignedIn }
+import server/sheets
 import server/verbs { Verbs }
 import ./access
 import ./climbs { Style }
@@ -11,7 +13,10 @@ import ./conditions
 import ./grades { System }
 import ./pyramid { Entry }
 
-pub fn add_routes(edit router: http.Router<Text>) { router.query("GET /pyramid", show_own) }
+pub fn add_routes(edit router: http.Router<Text>) {
+  router.query("GET /pyramid", show_own)
+  router.query("GET /pyramid.csv", download_own)
+}
 
 data Choices is http.Query { system: System, condition: Text = "" }
 
@@ -34,6 +39,21 @@ fn show_own(climber: SignedIn<Text>, edit tx: Tx, choices: Choices) -> Report {
       ReportLine { grade: level.grade.name(), routes: level.routes, latest: level.latest }
     }),
   }
+}
+
+fn download_own(climber: SignedIn<Text>, edit tx: Tx, choices: Choices) -> http.Response {
+  show_own(climber, edit tx, choices).to_sheet()
+}
+
+fn Report.to_sheet(self) -> http.Response {
+  // As words, the grade 5.0 isn't turned into 5 by a spreadsheet.
+  var sheet = csv.Writer.for_people(',', [:words])
+  sheet.write_row(["Grade ({@system.name})", "Routes", "Latest first send"])
+  for level in @levels {
+    sheet.write_row([level.grade, "{level.routes}", level.latest.map(day => "{day}") else ""])
+  }
+
+  sheets.download("pyramid-{@system.name}.csv", sheet)
 }
 
 data Logged is Row {
