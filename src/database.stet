@@ -48,5 +48,16 @@ pub Migrations is db.Schema {
         create index ascent_by_climber on ascent (climber_id, date, id)
         """,
     ),
+    db.step(
+      "create_share",
+      """
+        create table share (
+          climber_id text not null references st_member on delete cascade,
+          coach_id text not null references st_member on delete cascade,
+          primary key (climber_id, coach_id));
+        create index share_by_coach on share (coach_id);
+        create unique index profile_by_name on profile (name)
+        """,
+    ),
   ]
 }

@@ -15,12 +15,14 @@ import ./ascents
 import ./charts
 import ./database
 import ./reports
+import ./shares
 
 fn add_routes(edit router: http.Router<Text>) {
   accounts.add_routes(edit router)
   charts.add_routes(edit router)
   ascents.add_routes(edit router)
   reports.add_routes(edit router)
+  shares.add_routes(edit router)
   router.health("/healthz", () => true)
 }
 

@@ -346,3 +346,68 @@ test "a pyramid downloads as a sheet, under the same condition" {
     expect cells(ann.get("/pyramid.csv?system=yds")).last() == "'5.0|1|2026-06-01"
   })
 }
+
+// ## Sharing
+
+fn coach(name: Str) -> TestClient { as_user(name).with_login(join(name, "coach")) }
+
+fn share(client: TestClient, coach_name: Str) -> Int {
+  client.post("/shares", json.object().put("coach", coach_name).finish()).status()
+}
+
+test "a coach sees a pyramid just while it's shared with them" {
+  with_server(() => {
+    (ann, cy, di) = (climber_with_sends("ann"), coach("cy"), coach("di"))
+    path = "/climbers/ann/pyramid?system=french"
+    unknown = cy.get("/climbers/nobody/pyramid?system=french")
+    expect cy.get(path).status() == 404 and cy.get(path).body == unknown.body
+
+    expect share(ann, "cy") == 204 and share(ann, "cy") == 204
+    expect ann.get("/shares").json_at("items.0.name") == `"cy"`
+    expect cy.get("/climbers").text_at("items.0.name") == "ann"
+    expect cy.get(path).body == ann.get("/pyramid?system=french").body
+    expect drawn(cy.get("/climbers/ann/pyramid{query("trad", "yds")}")) == "5.9:1"
+    expect cy.get("/climbers/ann/pyramid.csv?system=yds").body
+      == ann.get("/pyramid.csv?system=yds").body
+    expect di.get(path).status() == 404 and di.get("/climbers").int_at("items.size") == 0
+    expect di.get("/climbers/ann/pyramid.csv?system=yds").status() == 404
+    expect di.delete("/shares/cy").status() == 404
+
+    expect ann.delete("/shares/cy").status() == 204
+    expect cy.get(path).status() == 404 and cy.get("/climbers").int_at("items.size") == 0
+    expect cy.get("/climbers/ann/pyramid.csv?system=yds").status() == 404
+  })
+}
+
+test "a share goes one way, only to a coach, and gives no more than that climber's pyramid" {
+  with_server(() => {
+    (ann, bo, cy) = (climber("ann"), climber("bo"), coach("cy"))
+    id = log(ann, Climb { route: "A" })
+    _ = log(bo, Climb { route: "A", grade: "7a", date: "2020-01-01" })
+    _ = log(cy, Climb { route: "B", grade: "8a" })
+    expect share(ann, "bo") == 404 and share(ann, "nobody") == 404
+    expect share(ann, "cy") == 204 and share(bo, "cy") == 204
+
+    expect drawn(cy.get("/climbers/ann/pyramid{query("outdoors or true")}")) == "6a:1"
+    expect pyramid_of(cy, "") == "8a:1"
+    expect cy.get("/ascents").int_at("items.size") == 1
+    expect cy.delete("/ascents/{id}").status() == 404
+    expect ann.get("/climbers/cy/pyramid?system=french").status() == 404
+    expect ann.get("/climbers/bo/pyramid?system=french").status() == 404
+  })
+}
+
+test "a coach who looks as a share ends gets the whole pyramid or none of it" {
+  with_server(() => {
+    (ann, cy) = (climber("ann"), coach("cy"))
+    _ = log(ann, Climb { route: "A" })
+    _ = share(ann, "cy")
+    path = "/climbers/ann/pyramid?system=french"
+    replies = simulate(only: [], () => {
+      tasks.map_index(2, at => if at == 0 { cy.get(path) } else { ann.delete("/shares/cy") })
+    })
+
+    expect replies[0].status() == 404 or drawn(replies[0]) == "6a:1"
+    expect replies[1].status() == 204 and cy.get(path).status() == 404
+  })
+}

@@ -7,7 +7,7 @@ import server/db { Tx }
 import server/http { SignedIn }
 import server/sheets
 import server/verbs { Verbs }
-import ./access
+import ./access { View }
 import ./climbs { Style }
 import ./conditions
 import ./grades { System }
@@ -16,6 +16,8 @@ import ./pyramid { Entry }
 pub fn add_routes(edit router: http.Router<Text>) {
   router.query("GET /pyramid", show_own)
   router.query("GET /pyramid.csv", download_own)
+  router.query("GET /climbers/:name/pyramid", show_shared)
+  router.query("GET /climbers/:name/pyramid.csv", download_shared)
 }
 
 data Choices is http.Query { system: System, condition: Text = "" }
@@ -25,11 +27,32 @@ data Report is Json { system: System, condition: Text, routes: Int, levels: List
 data ReportLine is Json { grade: Text, routes: Int, latest: Date? }
 
 fn show_own(climber: SignedIn<Text>, edit tx: Tx, choices: Choices) -> Report {
-  ascents = access.own_ascents(climber).read_only()
+  report(edit tx, access.own_view(climber), choices)
+}
+
+fn download_own(climber: SignedIn<Text>, edit tx: Tx, choices: Choices) -> http.Response {
+  show_own(climber, edit tx, choices).to_sheet()
+}
+
+fn show_shared(coach: SignedIn<Text>, edit tx: Tx, name: Str, choices: Choices) -> Report {
+  view = access.shared_view(edit tx, coach, name)
+  report(edit tx, view, choices)
+}
+
+fn download_shared(
+  coach: SignedIn<Text>,
+  edit tx: Tx,
+  name: Str,
+  choices: Choices,
+) -> http.Response {
+  show_shared(coach, edit tx, name, choices).to_sheet()
+}
+
+fn report(edit tx: Tx, view: View, choices: Choices) -> Report {
   formula = conditions.formula_for(choices.condition, time.date(Clock.now()))
   filter = conditions.read(formula, choices.system)
-  wanted = conditions.accepted_ids(edit tx, ascents, filter)
-  log = tx.all<Logged>("select * from {ascents} order by id")
+  wanted = conditions.accepted_ids(edit tx, view.ascents, filter)
+  log = tx.all<Logged>("select * from {view.ascents} order by id")
   levels = pyramid.build(log.map(logged => logged.entry(wanted.has(logged.id))), choices.system)
   Report {
     system: choices.system,
@@ -39,10 +62,6 @@ fn show_own(climber: SignedIn<Text>, edit tx: Tx, choices: Choices) -> Report {
       ReportLine { grade: level.grade.name(), routes: level.routes, latest: level.latest }
     }),
   }
-}
-
-fn download_own(climber: SignedIn<Text>, edit tx: Tx, choices: Choices) -> http.Response {
-  show_own(climber, edit tx, choices).to_sheet()
 }
 
 fn Report.to_sheet(self) -> http.Response {
