@@ -8,6 +8,7 @@ import server/http { SignedIn }
 import server/members { NewMember }
 import server/row_ids
 import server/tables
+import ./conditions { Condition }
 
 pub type Profiles {}
 
@@ -57,7 +58,7 @@ pub data Person is Row { id: Text, name: Text }
 // Any member may share with any coach.
 pub fn coaches() -> sql.Rows<Person> { Profiles.whole().any_owner_read<Person>("role = 'coach'") }
 
-pub data Received is Row { climber_id: Text }
+pub data Received is Row { climber_id: Text, condition: Condition }
 
 pub fn shares_with(coach: SignedIn<Text>) -> sql.Rows<Received> {
   Shares.whole().any_owner_read<Received>("coach_id = {coach.id}")
@@ -67,20 +68,21 @@ pub fn climbers_of(coach: SignedIn<Text>) -> sql.Rows<Person> {
   Profiles.whole().any_owner_read<Person>("id in (select climber_id from {shares_with(coach)})")
 }
 
-// What a pyramid is built from. Only this module can make one.
-pub check View { pub readonly ascents: sql.Rows<Ascents> }
+// What a pyramid is built from. Only this module can make one. `limit` is the condition that the
+// climber put on their share.
+pub check View { pub readonly ascents: sql.Rows<Ascents>, pub readonly limit: Condition }
 
 pub fn own_view(climber: SignedIn<Text>) -> View {
-  View { ascents: Ascents.readable(climber.owner()) }
+  View { ascents: Ascents.readable(climber.owner()), limit: conditions.no_limit() }
 }
 
 // Fails with the same 404 whether the climber hasn't shared or doesn't exist.
 pub fn shared_view(edit tx: Tx, coach: SignedIn<Text>, climber_name: Str) -> View {
   named = climbers_of(coach).where("name = {climber_name}")
   share = shares_with(coach).where("climber_id = (select id from {named})")
-  _ = error.found(tx.one<Received>("select * from {share}"))
+  received = error.found(tx.one<Received>("select * from {share}"))
 
   // The rows test the share too, so no statement on them can reach an ascent that isn't shared.
   ascents = Ascents.whole().shared().where("climber_id = (select climber_id from {share})")
-  View { ascents: ascents.read_only() }
+  View { ascents: ascents.read_only(), limit: received.condition }
 }

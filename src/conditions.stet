@@ -5,13 +5,23 @@ import sql { Row }
 import time { Date }
 import server/db { Tx }
 import server/db_query { column }
-import ./access { Ascents }
+import ./access { View }
 import ./climbs { Discipline, Style }
 import ./grades { Grade, System }
 import ./phrases
 
-// Returns the formula for what a climber typed, which is either plain words or a formula already.
-pub fn formula_for(typed: Str, today: Date) -> Text {
+// A formula such as `outdoors and grade >= "6a"`, and the system that its grades are in.
+pub data Condition { formula: Text, system: System? }
+pub Condition is Row { formula as "condition" }
+
+pub fn no_limit() -> Condition { Condition { formula: "", system: none } }
+
+// Reads what a climber typed, which is either plain words or a formula.
+pub fn read(typed: Str, system: System?, now: Moment) -> Condition {
+  Condition { formula: formula_for(typed, time.date(now)), system }
+}
+
+fn formula_for(typed: Str, today: Date) -> Text {
   if phrases.to_formula(typed, today) is some(formula) { return formula }
 
   // The parser's own message only helps someone who meant to write a formula.
@@ -28,17 +38,22 @@ pub fn formula_for(typed: Str, today: Date) -> Text {
 
 const formula_signs = ascii_set(`=<>("`)
 
-// Reads a formula such as `outdoors and grade >= "6a"`, whose grades are in `system`.
-pub fn read(formula: Str, system: System) -> Filter {
-  if formula.is_blank() { return filters.everything() }
-  resolve(filters.parse(formula), system)
+fn Condition.filter(self) -> Filter {
+  if @formula.is_empty() { return filters.everything() }
+  resolve(filters.parse(@formula), @system)
 }
 
-// Returns the ids of the ascents in `log` that pass the filter. Fails with 400 if it names a field
-// that the log doesn't have.
-pub fn accepted_ids(edit tx: Tx, log: sql.Rows<Ascents>, filter: Filter) -> Set<Int> {
-  query = db_query.build("ascents", filter, [], _ => describe(log))
-  Set.of(tx.all<Int>("select id from {query.rows<Accepted>()}"))
+// Fails with 400 if the condition isn't valid, as when it names a field that the log doesn't have.
+pub fn Condition.check(self, view: View) { _ = query_for(view, self) }
+
+// Returns the ids of the view's ascents that pass both its limit and `condition`. It fails as
+// `check` does.
+pub fn accepted_ids(edit tx: Tx, view: View, condition: Condition) -> Set<Int> {
+  Set.of(tx.all<Int>("select id from {query_for(view, condition).rows<Accepted>()}"))
+}
+
+fn query_for(view: View, condition: Condition) -> db_query.Query {
+  db_query.build("ascents", condition.filter(), [], _ => describe(view))
 }
 
 data Accepted is Row { id: Int }
@@ -61,11 +76,11 @@ data Fields is Row {
   date: Date,
 }
 
-fn describe(log: sql.Rows<Ascents>) -> db_query.Table {
+fn describe(view: View) -> db_query.Table {
   rows: sql.Rows<Fields> = """
     select id, crag, crag_folded, route, route_folded, discipline, outdoors, system,
       system || ' ' || grade as grade, style, falls, rests, date
-    from {log}
+    from {view.ascents}
     """
 
   db_query.table(
@@ -83,7 +98,7 @@ fn describe(log: sql.Rows<Ascents>) -> db_query.Table {
       column("rests", :int),
       column("date", :date),
     ],
-    rule: filters.everything(),  // `log` has only what the viewer may see.
+    rule: view.limit.filter(),
   )
 }
 
@@ -98,22 +113,22 @@ fn code_of(grade: Grade) -> Text { "{grade.system.name} {grade.name()}" }
 // that pass it once they're converted. A misspelled choice, which would match nothing, is refused.
 
 // `filters.parse` has limited the depth.
-fn resolve(filter: Filter, system: System) -> Filter {
+fn resolve(filter: Filter, system: System?) -> Filter {
   match filter {
     :all_of(parts) => :all_of(parts.map(part => resolve(part, system)))
     :any_of(parts) => :any_of(parts.map(part => resolve(part, system)))
     :none_of(parts) => :none_of(parts.map(part => resolve(part, system)))
     :compare(left, comparison, right) if is_grade(left) => {
-      limit = grade_in(right, system)
-      grades_where(left, system, grade => holds(grade, comparison, limit))
+      limit = grade_in(right, needed(system))
+      grades_where(left, needed(system), grade => holds(grade, comparison, limit))
     }
     :compare(left, comparison, right) if is_grade(right) => {
-      limit = grade_in(left, system)
-      grades_where(right, system, grade => holds(limit, comparison, grade))
+      limit = grade_in(left, needed(system))
+      grades_where(right, needed(system), grade => holds(limit, comparison, grade))
     }
     :one_of(field, values) if is_grade(field) => {
-      listed = values.map(value => grade_in(:value(value), system))
-      grades_where(field, system, grade => listed.has(grade))
+      listed = values.map(value => grade_in(:value(value), needed(system)))
+      grades_where(field, needed(system), grade => listed.has(grade))
     }
     :compare(field, :equal, :value(value)) | :compare(:value(value), :equal, field) => {
       check_choice(field, value)
@@ -125,6 +140,10 @@ fn resolve(filter: Filter, system: System) -> Filter {
     }
     :compare(_, _, _) | :is_null(_) | :exists(_, _) => filter
   }
+}
+
+fn needed(system: System?) -> System {
+  error.check_field("system", system, "is needed for a condition on grade")
 }
 
 fn is_grade(operand: Operand) -> Bool { operand is :field(name) and name.text == "grade" }

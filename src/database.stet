@@ -59,5 +59,9 @@ pub Migrations is db.Schema {
         create unique index profile_by_name on profile (name)
         """,
     ),
+    db.step(
+      "add_share_condition",
+      "alter table share add column condition text not null default '', add column system text",
+    ),
   ]
 }

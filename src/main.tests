@@ -411,3 +411,42 @@ test "a coach who looks as a share ends gets the whole pyramid or none of it" {
     expect replies[1].status() == 204 and cy.get(path).status() == 404
   })
 }
+
+test "a condition on a share limits all that its coach sees" {
+  with_server(() => {
+    (ann, cy) = (climber_with_sends("ann"), coach("cy"))
+    seen = "/climbers/ann/pyramid"
+    shared = ann.post("/shares", `{"coach":"cy","condition":"outdoors since last spring"}`)
+    expect shared.status() == 204
+    expect cy.get("/climbers").text_at("items.0.condition") == "outdoors and date >= 2026-03-01"
+    expect drawn(cy.get("{seen}{query("")}")) == "6a:1 5c+:0 5c:1"
+    expect drawn(cy.get("{seen}{query("sport")}")) == "6a:1"
+    expect drawn(cy.get("{seen}{query("indoors")}")) == ""
+    expect drawn(cy.get("{seen}{query("not outdoors or true")}")) == "6a:1 5c+:0 5c:1"
+    expect cells(cy.get("{seen}.csv{query("")}")).size == 4
+    expect pyramid_of(ann, "") == "6a+:1 6a:1 5c+:1 5c:1"
+
+    // The share's grades stay in its own system, whichever the coach picks.
+    _ = ann.post("/shares", `{"coach":"cy","condition":"grade >= '5c+'","system":"french"}`)
+    expect drawn(cy.get("{seen}{query("", "yds")}")) == "5.10b:1 5.10a:1 5.9:1"
+  })
+}
+
+test "a share whose condition isn't valid is refused, and the last one stays" {
+  with_server(() => {
+    (ann, cy) = (climber_with_sends("ann"), coach("cy"))
+    _ = ann.post("/shares", `{"coach":"cy","condition":"trad"}`)
+    for condition in [
+      "weather = 'dry'",
+      "grade > '6a'",
+      "falls = 'no'",
+      "crag = '\u{0}'",
+      "on ice",
+    ] {
+      body = json.object().put("coach", "cy").put("condition", condition).finish()
+      expect ann.post("/shares", body).status() == 400
+    }
+
+    expect drawn(cy.get("/climbers/ann/pyramid?system=french")) == "5c:1"
+  })
+}

@@ -49,14 +49,13 @@ fn download_shared(
 }
 
 fn report(edit tx: Tx, view: View, choices: Choices) -> Report {
-  formula = conditions.formula_for(choices.condition, time.date(Clock.now()))
-  filter = conditions.read(formula, choices.system)
-  wanted = conditions.accepted_ids(edit tx, view.ascents, filter)
+  condition = conditions.read(choices.condition, choices.system, Clock.now())
+  wanted = conditions.accepted_ids(edit tx, view, condition)
   log = tx.all<Logged>("select * from {view.ascents} order by id")
   levels = pyramid.build(log.map(logged => logged.entry(wanted.has(logged.id))), choices.system)
   Report {
     system: choices.system,
-    condition: formula,
+    condition: condition.formula,
     routes: levels.sum(level => level.routes),
     levels: levels.map(level => {
       ReportLine { grade: level.grade.name(), routes: level.routes, latest: level.latest }

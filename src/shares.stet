@@ -7,6 +7,8 @@ import server/http { SignedIn }
 import server/owned
 import server/verbs { Verbs }
 import ./access
+import ./conditions
+import ./grades { System }
 
 pub fn add_routes(edit router: http.Router<Text>) {
   router.change("POST /shares", share)
@@ -15,13 +17,18 @@ pub fn add_routes(edit router: http.Router<Text>) {
   router.read("GET /climbers", list_climbers)
 }
 
-data NewShare is Json { coach: Text }
+data NewShare is Json { coach: Text, condition: Text = "", system: System? = none }
 
+// Sharing again with the same coach replaces the condition.
 fn share(climber: SignedIn<Text>, edit tx: Tx, new: NewShare) {
   coach_id = id_of_coach(edit tx, new.coach)
+  limit = conditions.read(new.condition, new.system, Clock.now())
+  limit.check(access.own_view(climber))
   tx.execute("""
-    insert into {access.own_shares(climber)} (coach_id) values ({coach_id})
-    on conflict (climber_id, coach_id) do nothing
+    insert into {access.own_shares(climber)} (coach_id, condition, system)
+    values ({coach_id}, {limit.formula}, {limit.system})
+    on conflict (climber_id, coach_id)
+    do update set condition = excluded.condition, system = excluded.system
     """)
 }
 
@@ -36,11 +43,11 @@ fn id_of_coach(edit tx: Tx, name: Str) -> Text {
 }
 
 // A share, with the name of the person at its other end.
-data Listed is Json, Row { name: Text }
+data Listed is Json, Row { name: Text, condition: Text, system: System? }
 
 fn list_coaches(climber: SignedIn<Text>, paging: owned.Wanted<100>) -> Page<Listed> {
   rows: sql.Rows<Listed> = """
-    select coach.name
+    select coach.name, given.condition, given.system
     from {access.own_shares(climber)} given
     join {access.coaches()} coach on coach.id = given.coach_id
     """
@@ -48,5 +55,10 @@ fn list_coaches(climber: SignedIn<Text>, paging: owned.Wanted<100>) -> Page<List
 }
 
 fn list_climbers(coach: SignedIn<Text>, paging: owned.Wanted<100>) -> Page<Listed> {
-  db.page<Listed>(access.climbers_of(coach), "name", paging.page())
+  rows: sql.Rows<Listed> = """
+    select climber.name, received.condition, received.system
+    from {access.shares_with(coach)} received
+    join {access.climbers_of(coach)} climber on climber.id = received.climber_id
+    """
+  db.page<Listed>(rows, "name", paging.page())
 }
