@@ -3,7 +3,9 @@
 import csv
 import json { Json }
 import keys { FakeKeys }
+import random
 import tasks
+import server/access_test { Customer }
 import server/db { Schema }
 import server/scenarios { Reply, TestClient, anonymous, as_user, wait }
 import server/test_db
@@ -342,8 +344,8 @@ test "a pyramid downloads as a sheet, under the same condition" {
     expect cells(ann.get("/pyramid.csv?system=font")) == ["Grade (font)|Routes|Latest first send"]
     expect ann.get("/pyramid.csv{query("weather")}").status() == 400
 
-    _ = log(ann, Climb { route: "Slab", grade: "1" })
-    expect cells(ann.get("/pyramid.csv?system=yds")).last() == "'5.0|1|2026-06-01"
+    _ = log(ann, Climb { route: "Slab", grade: "5b" })
+    expect cells(ann.get("/pyramid.csv?system=yds")).last() == "5.8|1|2026-06-01"
   })
 }
 
@@ -449,4 +451,104 @@ test "a share whose condition isn't valid is refused, and the last one stays" {
 
     expect drawn(cy.get("/climbers/ann/pyramid?system=french")) == "5c:1"
   })
+}
+
+// ## Against a plain model
+// The model is written from the spec, and calls nothing of the server's.
+
+// Each row is one difficulty, in French, YDS and Ewbank grades.
+const equal_grades: [[Str; 3]] = [["5c", "5.9", "17"], ["6a", "5.10a", "18"], ["7a", "5.11d", "24"]]
+
+fn random_climb(edit rng: random.Rng) -> Climb {
+  column = rng.below(3)
+  Climb {
+    crag: ["Siurana", "Margalef"][rng.below(2)],
+    route: "Route {rng.below(20)}",
+    discipline: ["sport", "trad"][rng.below(2)],
+    outdoors: rng.below(2) == 0,
+    system: ["french", "yds", "ewbank"][column],
+    grade: equal_grades[rng.below(3)][column],
+    style: ["onsight", "redpoint", "top_rope", "attempt"][rng.below(4)],
+    falls: rng.below(5) / 4,
+    rests: rng.below(5) / 4,
+    date: "2026-0{1 + rng.below(5)}-01",
+  }
+}
+
+fn model_pyramid(climbs: [Climb], accepts: fn(Climb) -> Bool) -> List<Text> {
+  var seen = Set<Text>(), sends = List<Climb>()
+  for climb in climbs.sorted_by(climb => climb.date[..]) {
+    is_clean = climb.falls + climb.rests == 0 and climb.style != "attempt"
+    if is_clean and seen.add("{climb.crag}/{climb.route}") and accepts(climb) { sends.push(climb) }
+  }
+
+  equal_grades.reversed().filter_map(names => {
+    dates = sends.filter(climb => names.has(climb.grade)).map(climb => climb.date).sorted()
+    "{names[1]}|{dates.size}|{try dates.last()}"
+  })
+}
+
+fn sent_rows(client: TestClient, path: Str, condition: Str) -> List<Text> {
+  cells(client.get("{path}.csv{query(condition, "yds")}"))[1..]
+    .filter(row => not row.ends_with("|0|"))
+}
+
+test "pyramids of random logs match a plain model" {
+  set_time_limit(120s)
+  seed = each(1, 2, 3)
+  with_server(() => {
+    var rng = random.new(seed), climbs = List<Climb>()
+    (ann, bo, cy) = (climber("ann"), climber("bo"), coach("cy"))
+    for _ in 0..80 {
+      climb = random_climb(edit rng)
+      _ = log(ann, climb)
+      climbs.push(climb)
+      _ = log(bo, random_climb(edit rng))
+    }
+
+    expect sent_rows(ann, "/pyramid", "") == model_pyramid(climbs, _ => true)
+    expect sent_rows(ann, "/pyramid", "sport routes outdoors since last spring without falls")
+      == model_pyramid(climbs, c => c.discipline == "sport" and c.outdoors and c.date >= "2026-03")
+    expect sent_rows(ann, "/pyramid", `style != "top_rope" or grade < "5.10a"`)
+      == model_pyramid(climbs, c => c.style != "top_rope" or equal_grades[0].has(c.grade))
+
+    _ = share(bo, "cy")
+    _ = ann.post("/shares", `{"coach":"cy","condition":"crag = 'margalef'"}`)
+    expect sent_rows(cy, "/climbers/ann/pyramid", "before 2026-04")
+      == model_pyramid(climbs, c => c.crag == "Margalef" and c.date < "2026-04")
+  })
+}
+
+// ## Every route
+
+// A climber and their coach, who mustn't reach any other pair's data.
+fn set_up_pair(name: Str) -> Customer {
+  (owner, trainer) = (climber(name), coach("{name}-coach"))
+  for route in ["{name} one", "{name} two"] { _ = log(owner, Climb { route, crag: "{name} crag" }) }
+  _ = owner.get("/ascents?after={owner.get("/ascents?limit=1").text_at("next")}")
+  for (system, grade) in [("yds", "5.9"), ("uiaa", "VI"), ("ewbank", "17")] {
+    _ = log(owner, Climb { route: "{name} {system}", system, grade })
+  }
+
+  for (system, grade) in [("font", "6A"), ("hueco", "V3")] {
+    _ = log(owner, Climb { route: "{name} {system}", discipline: "boulder", system, grade })
+  }
+
+  limited = json.object().put("coach", "{name}-coach").put("condition", "crag = '{name} crag'")
+  _ = owner.post("/shares", limited.finish())
+  for file in ["pyramid", "pyramid.csv"] {
+    _ = owner.get("/{file}{query("sport")}")
+    _ = trainer.get("/climbers/{name}/{file}{query("sport")}")
+  }
+
+  Customer { people: [owner, trainer, log_in(name)] }
+}
+
+// This finds each route by itself, including any that are added later.
+test "each route keeps members apart" {
+  set_time_limit(5m)
+  access_test.run(with_server, set_up_pair, [
+    :shared("/systems"),
+    :shared_input("POST /shares", "coach"),  // Anyone may share with any coach.
+  ])
 }

@@ -64,8 +64,8 @@ fn report(edit tx: Tx, view: View, choices: Choices) -> Report {
 }
 
 fn Report.to_sheet(self) -> http.Response {
-  // As words, the grade 5.0 isn't turned into 5 by a spreadsheet.
-  var sheet = csv.Writer.for_people(',', [:words])
+  // The grades aren't marked as words, or a spreadsheet would show 5.9 as '5.9.
+  var sheet = csv.Writer.for_people(',')
   sheet.write_row(["Grade ({@system.name})", "Routes", "Latest first send"])
   for level in @levels {
     sheet.write_row([level.grade, "{level.routes}", level.latest.map(day => "{day}") else ""])
