@@ -16,8 +16,10 @@ pub Condition is Row { formula as "condition" }
 
 pub fn no_limit() -> Condition { Condition { formula: "", system: none } }
 
+pub type Typed = Text where it.size <= 4_000, "must have at most 4,000 bytes"
+
 // Reads what a climber typed, which is either plain words or a formula.
-pub fn read(typed: Str, system: System?, now: Moment) -> Condition {
+pub fn read(typed: Typed, system: System?, now: Moment) -> Condition {
   Condition { formula: formula_for(typed, time.date(now)), system }
 }
 
@@ -52,8 +54,11 @@ pub fn accepted_ids(edit tx: Tx, view: View, condition: Condition) -> Set<Int> {
   Set.of(tx.all<Int>("select id from {query_for(view, condition).rows<Accepted>()}"))
 }
 
+// On a full log, the library's default of 500 comparisons can hold a connection for 15 seconds.
+const limits = db_query.Limits { max_terms: 50 }
+
 fn query_for(view: View, condition: Condition) -> db_query.Query {
-  db_query.build("ascents", condition.filter(), [], _ => describe(view))
+  db_query.build("ascents", condition.filter(), [], _ => describe(view), limits)
 }
 
 data Accepted is Row { id: Int }

@@ -297,8 +297,9 @@ test "a condition that names an unknown field, grade or choice is refused" {
       `falls = "none"`,
       "outdoors and",
       "crag = \"\u{0}\"",
-      "{"(".repeat(5000)}outdoors",
-      "{"not ".repeat(4000)}outdoors",
+      "{"(".repeat(3900)}outdoors",
+      "{"not ".repeat(990)}outdoors",
+      "{" ".repeat(4000)}outdoors",
     ]
     for condition in refused { expect ann.get("/pyramid{query(condition)}").status() == 400 }
     expect ann.get("/pyramid{query(`weather = "dry"`)}").contains("weather")
@@ -521,9 +522,9 @@ test "pyramids of random logs match a plain model" {
 
 // ## Every route
 
-// A climber and their coach, who mustn't reach any other pair's data.
+// Two people who coach each other, and mustn't reach any other pair's data.
 fn set_up_pair(name: Str) -> Customer {
-  (owner, trainer) = (climber(name), coach("{name}-coach"))
+  (owner, trainer) = (coach(name), coach("{name}-coach"))
   for route in ["{name} one", "{name} two"] { _ = log(owner, Climb { route, crag: "{name} crag" }) }
   _ = owner.get("/ascents?after={owner.get("/ascents?limit=1").text_at("next")}")
   for (system, grade) in [("yds", "5.9"), ("uiaa", "VI"), ("ewbank", "17")] {
@@ -536,6 +537,7 @@ fn set_up_pair(name: Str) -> Customer {
 
   limited = json.object().put("coach", "{name}-coach").put("condition", "crag = '{name} crag'")
   _ = owner.post("/shares", limited.finish())
+  _ = share(trainer, name)
   for file in ["pyramid", "pyramid.csv"] {
     _ = owner.get("/{file}{query("sport")}")
     _ = trainer.get("/climbers/{name}/{file}{query("sport")}")

@@ -14,13 +14,16 @@ import ./grades { System }
 import ./pyramid { Entry }
 
 pub fn add_routes(edit router: http.Router<Text>) {
-  router.query("GET /pyramid", show_own)
-  router.query("GET /pyramid.csv", download_own)
-  router.query("GET /climbers/:name/pyramid", show_shared)
-  router.query("GET /climbers/:name/pyramid.csv", download_shared)
+  // A full log takes a third of the default CPU time, which leaves too little on a slow machine.
+  router.with(http.Options { cpu: 2s }, group => {
+    group.query("GET /pyramid", show_own)
+    group.query("GET /pyramid.csv", download_own)
+    group.query("GET /climbers/:name/pyramid", show_shared)
+    group.query("GET /climbers/:name/pyramid.csv", download_shared)
+  })
 }
 
-data Choices is http.Query { system: System, condition: Text = "" }
+data Choices is http.Query { system: System, condition: conditions.Typed = "" }
 
 // `condition` is the formula that was applied, which shows how plain words were read.
 data Report is Json { system: System, condition: Text, routes: Int, levels: List<ReportLine> }

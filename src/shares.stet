@@ -17,7 +17,7 @@ pub fn add_routes(edit router: http.Router<Text>) {
   router.read("GET /climbers", list_climbers)
 }
 
-data NewShare is Json { coach: Text, condition: Text = "", system: System? = none }
+data NewShare is Json { coach: Text, condition: conditions.Typed = "", system: System? = none }
 
 // Sharing again with the same coach replaces the condition.
 fn share(climber: SignedIn<Text>, edit tx: Tx, new: NewShare) {
