@@ -14,3 +14,19 @@
 4. A grade that's converted to another system and back is in the band it started in.
 5. My pyramid never counts an ascent that my condition rejects.
 6. Nobody sees my pyramid unless I'm sharing it with them now, and nobody else's ascents are in it.
+
+## Other rules
+- Two ascents are of one route if their crag's and route's names match, whatever their case, spacing or kind of apostrophe. A boulder and a roped climb are never one route. A condition compares those names in the same way.
+- Of two clean ascents of a route on one day, the first is the one that was logged first.
+- A route has the grade of its first clean ascent, even if a later ascent gives another.
+- An ascent with falls or rests is logged whatever its style, even as a redpoint.
+- A pyramid in a roped system leaves out boulders, and one in a bouldering system leaves out roped climbs.
+- A pyramid runs from the hardest grade that counts down to the easiest, and keeps the empty grades between them.
+- A grade that spans two of another system's converts to the easier.
+- An ascent's date has to have begun in some time zone.
+- "Since" a period includes all of it, and "before" it includes none of it.
+- A share's condition has its dates fixed when it's given, and its coach can read it. Sharing again replaces it.
+- A coach can't list a climber's ascents, but can learn about the ones that count by trying conditions, such as on a crag's name.
+- A coach can log ascents and share as a climber does. Anyone may join as a coach, and a share needs no acceptance.
+- Logging in ignores the case of a name, but a share or a path has to spell it as it was registered.
+- A log holds 50,000 ascents. A crag's or a route's name has up to 100 characters, and an ascent up to 10,000 falls and as many rests. A condition has up to 4,000 bytes and 50 comparisons.
