@@ -108,12 +108,6 @@ pub fn System.grades(self) -> List<Grade> {
 
   var grades = List<Grade>()
   for band, names in @bands() {
-    invariant every grade: Grade {
-      grades.has(grade) == (grade.system == self and grade.band < band)
-    }
-
-    invariant is_rising(grades)
-
     for step in 0..names.size {
       invariant every grade: Grade {
         grades.has(grade)
