@@ -52,6 +52,10 @@ spec fn describes(level: Level, sends: [Entry]) -> Bool {
   }
 }
 
+spec fn is_hardest_first(levels: [Level]) -> Bool {
+  every at in 1..levels.size { levels[at].grade.is_easier_than(levels[at - 1].grade) }
+}
+
 pub proof fn no_route_counts_twice(log: [Entry], one: Size, another: Size) {
   require counts(log, one) and counts(log, another) and one != another
 
@@ -80,7 +84,7 @@ pub fn build(log: [Entry], system: System) -> List<Level> {
     }
   }
 
-  claim every at in 1..result.size { result[at].grade.is_easier_than(result[at - 1].grade) }
+  claim is_hardest_first(result)
 
   sends = first_sends(log)
   without_empty_ends(system.grades().reversed().map(grade => level_of(grade, sends)))
@@ -132,6 +136,8 @@ fn level_of(grade: Grade, sends: [Entry]) -> Level {
 }
 
 fn without_empty_ends(levels: [Level]) -> List<Level> {
+  claim if is_hardest_first(levels) { is_hardest_first(result) }
+
   top = levels.find_where(level => level.routes > 0) else return []
   bottom = levels.find_last_where(level => level.routes > 0) else panic("the top has routes")
   copy levels[top..bottom + 1]
