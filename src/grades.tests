@@ -1,3 +1,5 @@
+import ./pinned_chart { ladder_of }
+
 fn converted(name: Str, from: System, to: System) -> Text? {
   grade = from.grade_named(name) else panic("the test names a real grade")
   "{(try grade.convert(to)).name()}"
@@ -11,6 +13,31 @@ test "conversions agree with the usual charts" {
   expect converted("24", :ewbank, :french) == "7a"
   expect converted("7B+", :font, :hueco) == "V8"
   expect converted("V11", :hueco, :font) == "8A"
+}
+
+test "every grade keeps its name, its band and all of its conversions" {
+  from = each(System.all)
+  (grades, pinned) = (from.grades(), ladder_of(from.name))
+  expect grades.map(grade => "{grade.name()} in band {grade.band}")
+    == pinned.map(grade => "{grade.name} in band {grade.band}")
+
+  for grade in pinned {
+    for to in System.all {
+      expect converted(grade.name, from, to) == grade.equivalents.get(to.name)
+    }
+  }
+}
+
+// This doesn't use the bands, so it would notice if a wide one were excusing a bad round trip.
+test "a round trip moves a grade by at most one place, apart from Ewbank's 4" {
+  (from, to) = (each(System.all), each(System.all))
+  ladder = from.grades()
+  for at, grade in ladder {
+    if grade.convert(to)?.convert(from) is some(back) {
+      moved = (ladder.find(back) else panic("it's of the same system")) - at
+      expect moved.abs() <= if from is :ewbank and grade.name() == "4" { 2 } else { 1 }
+    }
+  }
 }
 
 test "a grade that spans two converts to the easier, and one that spans three to the middle" {
