@@ -20,6 +20,9 @@ pub Style is Json, Row
 
 // Returns what all ascents of one route have in common, however its names were typed. It's a hash
 // so that a whole log of them is small.
+//
+// Each ascent is saved with this key and with its `folded` names. So a change to either function
+// needs a migration that rewrites them, or a saved ascent and a new one would be of two routes.
 pub fn route_key(family: Family, crag: Str, route: Str) -> Text {
   names: List<Text> = [family.name, folded(crag), folded(route)]
   codec.hex(sha256.sha256(json.encode(names)))
@@ -34,12 +37,4 @@ pub fn folded(name: Str) -> Text {
   }
 
   unicode.name_key(spaced.words().list().join(" "))
-}
-
-test "case, spacing and the kind of apostrophe don't make another route" {
-  key = route_key(:roped, "Céüse", "L'Ami de Tout le Monde")
-  expect route_key(:roped, " CÉÜSE", "l’ami  de\u{a0}tout le monde ") == key
-  expect route_key(:roped, "Buoux", "L'Ami de Tout le Monde") != key
-  expect route_key(:boulder, "Céüse", "L'Ami de Tout le Monde") != key
-  expect route_key(:roped, "Big Wall", "Left") != route_key(:roped, "Big", "Wall Left")
 }

@@ -4,6 +4,7 @@ import csv
 import json { Json }
 import keys { FakeKeys }
 import random
+import sql
 import tasks
 import server/access_test { Customer }
 import server/db { Schema }
@@ -211,6 +212,43 @@ test "a route counts once, and its next clean ascent takes over if the first is 
     expect ann.get("/pyramid?system=french").text_at("levels.0.latest") == "2025-06-01"
     _ = ann.delete("/ascents/{first}")
     expect ann.get("/pyramid?system=french").text_at("levels.0.latest") == "2026-06-01"
+  })
+}
+
+// These rows are written out as the first release saved them. Never update them to suit a change.
+const first_release_steps = 8
+
+const first_release_rows: [Sql] = [
+  "insert into st_member (id, name, login_name, stamp) values ('old', 'old', 'old', '')",
+  """
+    insert into ascent (climber_id, crag, crag_folded, route, route_folded, route_key,
+      discipline, outdoors, system, grade, style, falls, rests, date)
+    values ('old', 'Céüse', 'céüse', 'L’Ami de Tout le Monde', 'l''ami de tout le monde',
+      'fdfa24efa5f76b28ffd5fbbccb410907bf26c290b792f41ac844fc47b79f0005',
+      'sport', true, 'french', '8b', 'top_rope', 0, 0, '2025-06-01')
+    """,
+]
+
+// Starts the server on the first release's database, and passes the scene the owner of its ascents.
+fn with_old_ascents(scene: fn(TestClient)) {
+  steps = database.Migrations.steps[..first_release_steps]
+  test_db.run(main, steps, inserts: first_release_rows, () => {
+    ann = climber("ann")
+    with db.Pool = db.new_pool(), db.Db = test_db.of_scene() {
+      _ = db.execute("update ascent set climber_id = (select id from profile)")
+    }
+
+    scene(ann)
+  })
+}
+
+test "a repeat of a route that the first release saved is still a repeat" {
+  with_old_ascents(ann => {
+    _ = log(ann, Climb { crag: "Céüse", route: "L’Ami de Tout le Monde", grade: "8a" })
+    _ = log(ann, Climb { crag: "CÉÜSE", route: "l'ami de tout  le monde", discipline: "trad" })
+    expect drawn(ann.get("/pyramid?system=french")) == "8b:1"
+    expect pyramid_of(ann, `crag = "Céüse" and route starts_with "L’Ami"`) == "8b:1"
+    expect pyramid_of(ann, `discipline = "sport" and style = "top_rope"`) == "8b:1"
   })
 }
 

@@ -7,7 +7,8 @@ const conversions: Str = embed "golden/conversions.txt"
 // `equivalents` has what the grade converts to, by the name of each system of its family.
 pub data PinnedGrade { system: Text, name: Text, band: Int, equivalents: Map<Text, Text> }
 
-pub const pinned_grades: List<PinnedGrade> = conversions.split_text("\n\n").list().flat_map(read_block)
+pub const pinned_grades: List<PinnedGrade> =
+  conversions.split_text("\n\n").list().flat_map(read_block)
 
 fn read_block(block: Str) -> List<PinnedGrade> {
   rows = block.lines().map(line => line.words().list())
