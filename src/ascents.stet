@@ -41,7 +41,7 @@ data NewAscent is Json {
   date: Date,
 }
 
-data Ascent is Json, Row {
+data Ascent is Row {
   id: Id<Ascents>,
   crag: Text,
   route: Text,
@@ -53,7 +53,11 @@ data Ascent is Json, Row {
   falls: Int,
   rests: Int,
   date: Date,
+  place_in_day: Int = 0,  // only for sorting a page
 }
+
+Ascent is Json { skip place_in_day }
+Ascent is row_ids.Searchable
 
 fn NewAscent.checked_grade(self) -> Grade {
   if @system.family != @discipline.family {
@@ -80,17 +84,18 @@ fn log_ascent(climber: SignedIn<Text>, edit tx: Tx, new: NewAscent) -> Created<A
   route_key = climbs.route_key(new.discipline.family, new.crag, new.route)
   Created(row.required(tx.execute_one<Ascent>("""
     insert into {log} (crag, crag_folded, route, route_folded, route_key,
-      discipline, outdoors, system, grade, style, falls, rests, date)
+      discipline, outdoors, system, grade, style, falls, rests, date, place_in_day)
     values ({unicode.trim(new.crag)}, {climbs.folded(new.crag)},
       {unicode.trim(new.route)}, {climbs.folded(new.route)}, {route_key},
       {new.discipline}, {new.outdoors}, {new.system}, {grade.name()}, {new.style},
-      {new.falls}, {new.rests}, {new.date})
+      {new.falls}, {new.rests}, {new.date},
+      (select coalesce(max(place_in_day), 0) + 1 from {log} where date = {new.date}))
     returning *
     """)))
 }
 
 fn list_ascents(climber: SignedIn<Text>, paging: owned.Wanted<100>) -> Page<Ascent> {
-  db.page<Ascent>(access.own_ascents(climber), "date desc, id desc", paging.page())
+  db.page<Ascent>(access.own_ascents(climber), "date desc, place_in_day desc", paging.page())
 }
 
 // Someone else's ascent gets 404, as if it didn't exist.

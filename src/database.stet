@@ -63,5 +63,20 @@ pub Migrations is db.Schema {
       "add_share_condition",
       "alter table share add column condition text not null default '', add column system text",
     ),
+    // An older build would save an ascent without its place.
+    db.step(
+      "add_ascent_place_in_day",
+      """
+        alter table ascent add column place_in_day bigint;
+        update ascent set place_in_day = numbered.place
+        from (
+          select id, row_number() over (partition by climber_id, date order by id) as place
+          from ascent) numbered
+        where numbered.id = ascent.id;
+        alter table ascent alter column place_in_day set not null;
+        create unique index ascent_in_order on ascent (climber_id, date, place_in_day);
+        drop index ascent_by_climber
+        """,
+    ).block_rollback(),
   ]
 }

@@ -148,10 +148,10 @@ fn copy_every_ascent(times: Int) {
   with db.Pool = db.new_pool(), db.Db = test_db.of_scene() {
     _ = db.execute("""
       insert into ascent (climber_id, crag, crag_folded, route, route_folded, route_key,
-        discipline, outdoors, system, grade, style, falls, rests, date)
+        discipline, outdoors, system, grade, style, falls, rests, date, place_in_day)
       select climber_id, crag, crag_folded, route, route_folded, route_key,
-        discipline, outdoors, system, grade, style, falls, rests, date
-      from ascent, generate_series(1, {times})
+        discipline, outdoors, system, grade, style, falls, rests, date, place_in_day + n
+      from ascent, generate_series(1, {times}) n
       """)
   }
 }
@@ -227,6 +227,15 @@ const first_release_rows: [Sql] = [
       'fdfa24efa5f76b28ffd5fbbccb410907bf26c290b792f41ac844fc47b79f0005',
       'sport', true, 'french', '8b', 'top_rope', 0, 0, '2025-06-01')
     """,
+  // Two ascents on one day, which the table holds in the opposite order to their ids.
+  """
+    insert into ascent (id, climber_id, crag, crag_folded, route, route_folded, route_key,
+      discipline, outdoors, system, grade, style, falls, rests, date)
+    select id, 'old', 'Siurana', 'siurana', 'La Rambla', 'la rambla',
+      'cbd712a36077e6dde85d341050a1532f3cc41e022ba8bf89865f05ac8805df94',
+      'boulder', true, 'hueco', grade, 'flash', 0, 0, '2025-07-01'
+    from (values (902, 'V2'), (901, 'V3')) logged (id, grade)
+    """,
 ]
 
 // Starts the server on the first release's database, and passes the scene the owner of its ascents.
@@ -249,6 +258,65 @@ test "a repeat of a route that the first release saved is still a repeat" {
     expect drawn(ann.get("/pyramid?system=french")) == "8b:1"
     expect pyramid_of(ann, `crag = "Céüse" and route starts_with "L’Ami"`) == "8b:1"
     expect pyramid_of(ann, `discipline = "sport" and style = "top_rope"`) == "8b:1"
+  })
+}
+
+test "ascents that the first release saved on one day keep their order, ahead of new ones" {
+  with_old_ascents(ann => {
+    _ = log(ann, Climb {
+      route: "La Rambla",
+      discipline: "boulder",
+      system: "hueco",
+      grade: "V1",
+      date: "2025-07-01",
+    })
+
+    expect pyramid_of(ann, "", "hueco") == "V3:1"
+    expect ann.delete("/ascents/901").status() == 204
+    expect pyramid_of(ann, "", "hueco") == "V2:1"
+  })
+}
+
+// Postgres moves a row that's updated to the end of its table.
+fn move_row_to_end(id: Int) {
+  with db.Pool = db.new_pool(), db.Db = test_db.of_scene() {
+    _ = db.execute("update ascent set falls = falls where id = {id}")
+  }
+}
+
+test "of a day's clean ascents, the one logged first counts, wherever the database keeps it" {
+  with_server(() => {
+    ann = climber("ann")
+    ids = ["6b", "6a", "7a", "6c"].map(grade => log(ann, Climb { route: "A", grade }))
+    for id in ids.reversed() { move_row_to_end(id) }
+    expect pyramid_of(ann, "") == "6b:1"
+    expect pyramid_of(ann, `grade != "6b"`) == ""
+
+    // A new ascent doesn't take the place that a deleted one has left.
+    for id in ids[..2] { expect ann.delete("/ascents/{id}").status() == 204 }
+    _ = log(ann, Climb { route: "A", grade: "5c" })
+    expect pyramid_of(ann, "") == "7a:1"
+
+    var page = ann.get("/ascents?limit=1")
+    var listed: List<Text> = [page.text_at("items.0.grade")]
+    for _ in 0..2 {
+      page = ann.get("/ascents?limit=1&after={page.text_at("next")}")
+      listed.push(page.text_at("items.0.grade"))
+    }
+
+    expect listed == ["5c", "6c", "7a"]
+  })
+}
+
+test "ascents that are logged at once on one day are all kept, and the earliest listed counts" {
+  with_server(() => {
+    ann = climber("ann")
+    _ = tasks.map_index(4, at => log(ann, Climb {
+      route: "A",
+      grade: ["6a", "6b", "6c", "7a"][at],
+    }))
+
+    expect pyramid_of(ann, "") == "{ann.get("/ascents").text_at("items.3.grade")}:1"
   })
 }
 

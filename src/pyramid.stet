@@ -3,7 +3,8 @@ import time { Date }
 import ./climbs { Style }
 import ./grades { Grade, System }
 
-// One ascent in a log. `is_wanted` says whether the pyramid's condition accepts it.
+// One ascent in a log. Of two on one day, the one that was logged first has the lower
+// `place_in_day`. `is_wanted` says whether the pyramid's condition accepts it.
 pub data Entry {
   route_key: Text,
   grade: Grade,
@@ -11,6 +12,7 @@ pub data Entry {
   falls: Int,
   rests: Int,
   date: Date,
+  place_in_day: Int,
   is_wanted: Bool,
 }
 
@@ -23,9 +25,13 @@ spec fn was_clean(entry: Entry) -> Bool {
   entry.falls == 0 and entry.rests == 0 and entry.style != :attempt
 }
 
-// Of two ascents on one day, the first is the one that's earlier in the log.
+spec fn is_earlier(one: Entry, other: Entry) -> Bool {
+  one.date < other.date or (one.date == other.date and one.place_in_day < other.place_in_day)
+}
+
+// The database gives no two ascents the same day and place. If it did, one would still be first.
 spec fn is_no_later(log: [Entry], at: Int, other: Int) -> Bool {
-  log[at].date < log[other].date or (log[at].date == log[other].date and at <= other)
+  is_earlier(log[at], log[other]) or (not is_earlier(log[other], log[at]) and at <= other)
 }
 
 spec fn is_first_clean(log: [Entry], at: Int) -> Bool {
@@ -121,11 +127,15 @@ fn first_clean_by_route(log: [Entry]) -> Map<Text, Size> {
     }
 
     if entry.falls != 0 or entry.rests != 0 or entry.style is :attempt { continue }
-    if firsts.get(entry.route_key) is some(first) and log[first].date <= entry.date { continue }
+    if firsts.get(entry.route_key) is some(first) and not entry.precedes(log[first]) { continue }
     firsts[entry.route_key] = at
   }
 
   firsts
+}
+
+fn Entry.precedes(self, other: Entry) -> Bool {
+  if @date == other.date { @place_in_day < other.place_in_day } else { @date < other.date }
 }
 
 fn level_of(grade: Grade, sends: [Entry]) -> Level {

@@ -6,6 +6,7 @@ fn sent(route: Str, name: Str, date: Str, system: System = :french) -> Entry {
     falls: 0,
     rests: 0,
     date: Date.parse(date) else panic("the test names a real date"),
+    place_in_day: 1,
     is_wanted: true,
   }
 }
@@ -46,6 +47,10 @@ test "a route has the grade and date of its first clean ascent, in whatever orde
 
 test "on a tie, the ascent that was logged first is the first" {
   expect drawn([sent("a", "6b", "2026-01-01"), sent("a", "6a", "2026-01-01")]) == "6b:1"
+
+  first = sent("a", "6b", "2026-01-01")
+  second = Entry { ..sent("a", "6a", "2026-01-01"), place_in_day: 2 }
+  expect drawn([first, second]) == "6b:1" and drawn([second, first]) == "6b:1"
 }
 
 test "falls, rests and attempts never count" {

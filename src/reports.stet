@@ -54,7 +54,7 @@ fn download_shared(
 fn report(edit tx: Tx, view: View, choices: Choices) -> Report {
   condition = conditions.read(choices.condition, choices.system, Clock.now())
   wanted = conditions.accepted_ids(edit tx, view, condition)
-  log = tx.all<Logged>("select * from {view.ascents} order by id")
+  log = tx.all<Logged>("select * from {view.ascents}")
   levels = pyramid.build(log.map(logged => logged.entry(wanted.has(logged.id))), choices.system)
   Report {
     system: choices.system,
@@ -86,6 +86,7 @@ data Logged is Row {
   falls: Int,
   rests: Int,
   date: Date,
+  place_in_day: Int,
 }
 
 fn Logged.entry(self, is_wanted: Bool) -> Entry {
@@ -96,6 +97,7 @@ fn Logged.entry(self, is_wanted: Bool) -> Entry {
     falls: @falls,
     rests: @rests,
     date: @date,
+    place_in_day: @place_in_day,
     is_wanted,
   }
 }

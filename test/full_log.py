@@ -62,9 +62,9 @@ def count_routes(token, condition, path="/pyramid"):
 # copies are outdoors.
 FILL_LOG = f"""
     insert into ascent (climber_id, crag, crag_folded, route, route_folded, route_key,
-      discipline, outdoors, system, grade, style, falls, rests, date)
+      discipline, outdoors, system, grade, style, falls, rests, date, place_in_day)
     select climber_id, crag, crag_folded, route, route_folded, encode(sha256(int4send(n)), 'hex'),
-      discipline, n > 1000, system, (1 + n % 39)::text, style, falls, rests, date - n % 3650
+      discipline, n > 1000, system, (1 + n % 39)::text, style, falls, rests, date - n % 3650, n + 1
     from ascent, generate_series(1, {MAX_ASCENTS - 1}) n
 """
 
