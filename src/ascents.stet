@@ -1,4 +1,5 @@
 // A climber's own log of ascents.
+import clock
 import error
 import json { Json }
 import sql { Row }
@@ -70,6 +71,10 @@ fn NewAscent.checked_grade(self) -> Grade {
 // The furthest time zone is 14 hours ahead of UTC. Postgres has no year 0.
 fn has_begun(date: Date, now: Moment) -> Bool { date.year > 0 and date.start_of_day() <= now + 14h }
 
+// Gaps in a counter would tell a coach about ascents that they may not see, through their own ids
+// or a condition on `id`. JavaScript reads 15 digits exactly.
+fn new_id() -> Int { clock.random_id(1_000_000_000_000_000) }
+
 fn log_ascent(climber: SignedIn<Text>, edit tx: Tx, new: NewAscent) -> Created<Ascent> {
   grade = new.checked_grade()
   if not has_begun(new.date, Clock.now()) {
@@ -83,9 +88,9 @@ fn log_ascent(climber: SignedIn<Text>, edit tx: Tx, new: NewAscent) -> Created<A
 
   route_key = climbs.route_key(new.discipline.family, new.crag, new.route)
   Created(row.required(tx.execute_one<Ascent>("""
-    insert into {log} (crag, crag_folded, route, route_folded, route_key,
+    insert into {log} (id, crag, crag_folded, route, route_folded, route_key,
       discipline, outdoors, system, grade, style, falls, rests, date, place_in_day)
-    values ({unicode.trim(new.crag)}, {climbs.folded(new.crag)},
+    values ({new_id()}, {unicode.trim(new.crag)}, {climbs.folded(new.crag)},
       {unicode.trim(new.route)}, {climbs.folded(new.route)}, {route_key},
       {new.discipline}, {new.outdoors}, {new.system}, {grade.name()}, {new.style},
       {new.falls}, {new.rests}, {new.date},

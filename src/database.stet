@@ -78,5 +78,9 @@ pub Migrations is db.Schema {
         drop index ascent_by_climber
         """,
     ).block_rollback(),
+    db.step(
+      "drop_ascent_id_counter",
+      "alter table ascent alter column id drop default; drop sequence ascent_id_seq",
+    ),
   ]
 }

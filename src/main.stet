@@ -18,8 +18,13 @@ import ./reports
 import ./shares
 
 fn add_routes(edit router: http.Router<Text>) {
-  accounts.add_routes(edit router)
   charts.add_routes(edit router)
+  add_routes_with_data(edit router)
+}
+
+// Any route that uses the database belongs here, where the test of secrets will find it.
+fn add_routes_with_data(edit router: http.Router<Text>) {
+  accounts.add_routes(edit router)
   ascents.add_routes(edit router)
   reports.add_routes(edit router)
   shares.add_routes(edit router)

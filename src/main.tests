@@ -10,6 +10,7 @@ import server/access_test { Customer }
 import server/db { Schema }
 import server/scenarios { Reply, TestClient, anonymous, as_user, wait }
 import server/test_db
+import server/two_worlds
 
 with scenarios
 
@@ -147,9 +148,9 @@ test "a retry doesn't log an ascent twice, even if a reply is lost" {
 fn copy_every_ascent(times: Int) {
   with db.Pool = db.new_pool(), db.Db = test_db.of_scene() {
     _ = db.execute("""
-      insert into ascent (climber_id, crag, crag_folded, route, route_folded, route_key,
+      insert into ascent (id, climber_id, crag, crag_folded, route, route_folded, route_key,
         discipline, outdoors, system, grade, style, falls, rests, date, place_in_day)
-      select climber_id, crag, crag_folded, route, route_folded, route_key,
+      select id + n, climber_id, crag, crag_folded, route, route_folded, route_key,
         discipline, outdoors, system, grade, style, falls, rests, date, place_in_day + n
       from ascent, generate_series(1, {times}) n
       """)
@@ -557,6 +558,50 @@ test "a share whose condition isn't valid is refused, and the last one stays" {
     }
 
     expect drawn(cy.get("/climbers/ann/pyramid?system=french")) == "5c:1"
+  })
+}
+
+// ## Secrets
+
+// `two_worlds` tries each word that it has seen in each input. With the 185 grades of /systems,
+// which reads no data, that takes five times as long.
+fn serve_without_charts() {
+  with Db = db.open_from_settings(db.all_serializable()), session.Sessions = session_sql.in_db() {
+    http.serve(
+      "127.0.0.1",
+      8090,
+      http.Config {},
+      request => members_sql.identify_caller(request, database.accounts),
+      http.json_errors,
+      add_routes_with_data,
+    )
+  }
+}
+
+fn with_server_but_no_charts(scene: fn()) {
+  test_db.run(main_without_charts, database.Migrations.steps, scene)
+}
+
+fn main_without_charts() -> u8 {
+  serve_without_charts() catch _ { return 1 }
+  0
+}
+
+// The scene is played with the route and without it. The coach then calls every route of the
+// server's, and has to be sent the same bytes both times.
+test "a coach can't tell that their share leaves out a route" {
+  set_time_limit(5m)
+  two_worlds.run(with_server_but_no_charts, worlds => {
+    (ann, cy) = (climber("ann"), coach("cy"))
+    _ = ann.post("/shares", `{"coach":"cy","condition":"outdoors"}`)
+    hidden = Climb { route: "Pink", outdoors: false, grade: "8a" }
+    _ = worlds.secretly(owner: ann, outsiders: [cy], () => send(ann, hidden))
+    _ = log(ann, Climb { route: "A" })
+
+    // When ids came from a counter, they gave the route away, both here and by `id = 1`.
+    _ = log(cy, Climb { route: "A" })
+    probes = ["", "id = 1", `route = "Pink"`]
+    worlds.also_get(probes.map(condition => "/climbers/ann/pyramid{query(condition)}"))
   })
 }
 

@@ -61,9 +61,9 @@ def count_routes(token, condition, path="/pyramid"):
 # Copies the one ascent until the log is full, each time as another route. All but the first 1,000
 # copies are outdoors.
 FILL_LOG = f"""
-    insert into ascent (climber_id, crag, crag_folded, route, route_folded, route_key,
+    insert into ascent (id, climber_id, crag, crag_folded, route, route_folded, route_key,
       discipline, outdoors, system, grade, style, falls, rests, date, place_in_day)
-    select climber_id, crag, crag_folded, route, route_folded, encode(sha256(int4send(n)), 'hex'),
+    select id + n, climber_id, crag, crag_folded, route, route_folded, encode(sha256(int4send(n)), 'hex'),
       discipline, n > 1000, system, (1 + n % 39)::text, style, falls, rests, date - n % 3650, n + 1
     from ascent, generate_series(1, {MAX_ASCENTS - 1}) n
 """
