@@ -1,4 +1,6 @@
 // Which ascents count, and how they stack up.
+part proofs/pyramid
+
 import time { Date }
 import ./climbs { Style }
 import ./grades { Grade, System }
@@ -15,6 +17,11 @@ pub data Entry {
   place_in_day: Int,
   is_wanted: Bool,
 }
+
+// All that a pyramid shows of an ascent that counts.
+data Send { grade: Grade, date: Date }
+
+fn Entry.send(self) -> Send { Send { grade: @grade, date: @date } }
 
 // `latest` is the day on which the newest of these routes was first sent.
 pub data Level { grade: Grade, routes: Int, latest: Date? }
@@ -48,7 +55,9 @@ spec fn counted(log: [Entry]) -> [Entry] {
   range_list(0, log.size).filter(at => counts(log, at)).map(at => log[at])
 }
 
-spec fn describes(level: Level, sends: [Entry]) -> Bool {
+spec fn sends_in(log: [Entry]) -> [Send] { counted(log).map(entry => entry.send()) }
+
+spec fn describes(level: Level, sends: [Send]) -> Bool {
   dates = sends
     .filter(send => send.grade.convert(level.grade.system) == level.grade)
     .map(send => send.date)
@@ -60,6 +69,19 @@ spec fn describes(level: Level, sends: [Entry]) -> Bool {
 
 spec fn is_hardest_first(levels: [Level]) -> Bool {
   every at in 1..levels.size { levels[at].grade.is_easier_than(levels[at - 1].grade) }
+}
+
+spec fn has_level_for_each(levels: [Level], sends: [Send], system: System) -> Bool {
+  every send in sends {
+    if send.grade.convert(system) is some(grade) {
+      any level in levels { level.grade == grade }
+    }
+  }
+}
+
+// An empty level at the top could give away a project, or a route that a share leaves out.
+spec fn has_no_empty_end(levels: [Level]) -> Bool {
+  levels.size == 0 or (levels[0].routes > 0 and levels[levels.size - 1].routes > 0)
 }
 
 pub proof fn no_route_counts_twice(log: [Entry], one: Size, another: Size) {
@@ -75,25 +97,80 @@ pub proof fn falls_rests_and_rejected_ascents_never_count(log: [Entry], at: Size
   claim not counts(log, at)
 }
 
+spec fn without(log: [Entry], routes: [Text]) -> [Entry] {
+  log.filter(entry => not routes.has(entry.route_key))
+}
+
+// Take any routes that don't count, such as those that a share leaves out. Adding, changing or
+// removing their ascents makes no difference to the pyramid.
+pub proof fn routes_that_dont_count_leave_no_trace(
+  log: [Entry],
+  other: [Entry],
+  hidden: [Text],
+  system: System,
+) {
+  require without(log, hidden) == without(other, hidden)
+  require every send in counted(log) { not hidden.has(send.route_key) }
+  require every send in counted(other) { not hidden.has(send.route_key) }
+
+  claim build(log, system) == build(other, system)
+
+  each_route_is_judged_alone(log, hidden)
+  each_route_is_judged_alone(other, hidden)
+  prove without(counted(log), hidden) == counted(log)
+  prove without(counted(other), hidden) == counted(other)
+  prove counted(log) == counted(other)
+}
+
+// A hidden ascent takes up a place in its day, so the gaps between places mustn't show either.
+pub proof fn only_the_order_of_places_matters(log: [Entry], other: [Entry], system: System) {
+  require log.size == other.size
+  require every at, entry in log {
+    other[at] == Entry { ..entry, place_in_day: other[at].place_in_day }
+  }
+
+  require every one in 0..log.size {
+    every two in 0..log.size {
+      is_earlier(log[one], log[two]) == is_earlier(other[one], other[two])
+    }
+  }
+
+  claim build(log, system) == build(other, system)
+
+  prove every at in 0..log.size { counts(log, at) == counts(other, at) }
+
+  same_sends(log, other)
+}
+
 // ## Building a pyramid
 
 // Returns a level for each grade from the hardest that was sent down to the easiest. `log` has to
 // include the ascents that aren't wanted, or a repeat could pass for a first ascent.
 pub fn build(log: [Entry], system: System) -> List<Level> {
   claim every level in result {
-    level.grade.system == system and describes(level, counted(log))
+    level.grade.system == system and describes(level, sends_in(log))
   }
 
-  claim every send in counted(log) {
+  claim has_level_for_each(result, sends_in(log), system)
+  claim is_hardest_first(result) and has_no_empty_end(result)
+
+  stack(first_sends(log).map(entry => entry.send()), system)
+}
+
+// This isn't given the rest of the log, so nothing else can show in a pyramid.
+fn stack(sends: [Send], system: System) -> List<Level> {
+  claim every level in result { level.grade.system == system and describes(level, sends) }
+  claim has_level_for_each(result, sends, system)
+  claim is_hardest_first(result) and has_no_empty_end(result)
+
+  levels = system.grades().reversed().map(grade => level_of(grade, sends))
+  prove every send in sends {
     if send.grade.convert(system) is some(grade) {
-      any level in result { level.grade == grade }
+      any level in levels { level.grade == grade and level.routes > 0 }
     }
   }
 
-  claim is_hardest_first(result)
-
-  sends = first_sends(log)
-  without_empty_ends(system.grades().reversed().map(grade => level_of(grade, sends)))
+  without_empty_ends(levels)
 }
 
 fn first_sends(log: [Entry]) -> List<Entry> {
@@ -138,7 +215,7 @@ fn Entry.precedes(self, other: Entry) -> Bool {
   if @date == other.date { @place_in_day < other.place_in_day } else { @date < other.date }
 }
 
-fn level_of(grade: Grade, sends: [Entry]) -> Level {
+fn level_of(grade: Grade, sends: [Send]) -> Level {
   claim result.grade == grade and describes(result, sends)
 
   dates = sends.filter(send => send.grade.convert(grade.system) == grade).map(send => send.date)
@@ -147,6 +224,11 @@ fn level_of(grade: Grade, sends: [Entry]) -> Level {
 
 fn without_empty_ends(levels: [Level]) -> List<Level> {
   claim if is_hardest_first(levels) { is_hardest_first(result) }
+  claim has_no_empty_end(result)
+  claim every level in result { levels.has(level) }
+  claim every level in levels {
+    if level.routes > 0 { result.has(level) }
+  }
 
   top = levels.find_where(level => level.routes > 0) else return []
   bottom = levels.find_last_where(level => level.routes > 0) else panic("the top has routes")
