@@ -1,6 +1,8 @@
 // Reads a climber's condition, and asks the database which ascents it accepts.
+part proofs/conditions
+
 import error
-import filters { Comparison, Filter, Operand, Value }
+import filters { Comparison, Filter, Operand, Record, Value }
 import sql { Row }
 import time { Date }
 import server/db { Tx }
@@ -119,21 +121,23 @@ fn code_of(grade: Grade) -> Text { "{grade.system.name} {grade.name()}" }
 
 // `filters.parse` has limited the depth.
 fn resolve(filter: Filter, system: System?) -> Filter {
+  claim if succeeds { says_the_same(result, filter, system) }
+
   match filter {
     :all_of(parts) => :all_of(parts.map(part => resolve(part, system)))
     :any_of(parts) => :any_of(parts.map(part => resolve(part, system)))
     :none_of(parts) => :none_of(parts.map(part => resolve(part, system)))
     :compare(left, comparison, right) if is_grade(left) => {
       limit = grade_in(right, needed(system))
-      grades_where(left, needed(system), grade => holds(grade, comparison, limit))
+      converts_to_any(left, needed(system), grades_that_pass(needed(system), comparison, limit))
     }
     :compare(left, comparison, right) if is_grade(right) => {
       limit = grade_in(left, needed(system))
-      grades_where(right, needed(system), grade => holds(limit, comparison, grade))
+      accepted = grades_that_pass(needed(system), mirrored(comparison), limit)
+      converts_to_any(right, needed(system), accepted)
     }
     :one_of(field, values) if is_grade(field) => {
-      listed = values.map(value => grade_in(:value(value), needed(system)))
-      grades_where(field, needed(system), grade => listed.has(grade))
+      converts_to_any(field, needed(system), grades_in(values, needed(system)))
     }
     :compare(field, :equal, :value(value)) | :compare(:value(value), :equal, field) => {
       check_choice(field, value)
@@ -153,17 +157,40 @@ fn needed(system: System?) -> System {
 
 fn is_grade(operand: Operand) -> Bool { operand is :field(name) and name.text == "grade" }
 
-fn grade_in(operand: Operand, system: System) -> Grade {
-  grade = match operand {
+fn grade_named_by(operand: Operand, system: System) -> Grade? {
+  match operand {
     :value(:text(name)) => system.grade_named(name)
     :value(:int(number)) => system.grade_named("{number}")
     else => none
   }
+}
 
-  grade else fail error.bad_request("compare grade with a grade of the {system} system, in quotes")
+fn grade_in(operand: Operand, system: System) -> Grade {
+  grade_named_by(operand, system)
+    else fail error.bad_request("compare grade with a grade of the {system} system, in quotes")
+}
+
+fn grades_in(values: [Value], system: System) -> List<Grade> {
+  claim if succeeds {
+    every grade: Grade {
+      result.has(grade) == any value in values { grade_named_by(:value(value), system) == grade }
+    }
+  }
+
+  var listed = List<Grade>()
+  for at, value in values {
+    invariant listed.size == at
+    invariant every n in 0..at { grade_named_by(:value(values[n]), system) == listed[n] }
+
+    listed.push(grade_in(:value(value), system))
+  }
+
+  listed
 }
 
 fn holds(left: Grade, comparison: Comparison, right: Grade) -> Bool {
+  claim if succeeds { result == compares(left, comparison, right) }
+
   match comparison {
     :equal => left == right
     :less => left.is_easier_than(right)
@@ -176,12 +203,76 @@ fn holds(left: Grade, comparison: Comparison, right: Grade) -> Bool {
   }
 }
 
-const every_grade: List<Grade> = System.all.flat_map(system => system.grades())
+// Returns the system's grades for which `grade comparison limit` is true.
+fn grades_that_pass(system: System, comparison: Comparison, limit: Grade) -> List<Grade> {
+  claim if succeeds {
+    every grade: Grade {
+      result.has(grade) == (grade.system == system and compares(grade, comparison, limit))
+    }
+  }
 
-fn grades_where<E>(field: Operand, system: System, passes: fn(Grade) -> Bool fails E) -> Filter {
-  var codes = List<Value>()
-  for grade in every_grade {
-    if grade.convert(system) is some(shown) and passes(shown) { codes.push(:text(code_of(grade))) }
+  var passing = List<Grade>()
+  ladder = system.grades()
+  for at, grade in ladder {
+    invariant every other: Grade {
+      passing.has(other) == (ladder[..at].has(other) and compares(other, comparison, limit))
+    }
+
+    if holds(grade, comparison, limit) { passing.push(grade) }
+  }
+
+  passing
+}
+
+// Returns the comparison that says the same once its sides are swapped.
+fn mirrored(comparison: Comparison) -> Comparison {
+  match comparison {
+    :less => :greater
+    :at_most => :at_least
+    :greater => :less
+    :at_least => :at_most
+    :equal | :contains | :starts_with | :like => comparison
+  }
+}
+
+// Returns a test that an ascent's grade converts to one of `accepted`.
+fn converts_to_any(field: Operand, system: System, accepted: [Grade]) -> Filter {
+  proved require names_grade(field)
+  claim every grade: Grade {
+    every row: Record {
+      if has_grade(row, grade) {
+        selects(result, row) == (grade.convert(system) is some(shown) and accepted.has(shown))
+      }
+    }
+  }
+
+  passing =
+    every_grade().filter(grade => { grade.convert(system) is some(shown) and accepted.has(shown) })
+
+  has_any_code(field, passing)
+}
+
+fn every_grade() -> List<Grade> {
+  claim every grade: Grade { result.has(grade) }
+
+  System.all.flat_map(system => system.grades())
+}
+
+fn has_any_code(field: Operand, listed: [Grade]) -> Filter {
+  proved require names_grade(field)
+  claim every grade: Grade {
+    every row: Record {
+      if has_grade(row, grade) { selects(result, row) == listed.has(grade) }
+    }
+  }
+
+  codes: List<Value> = listed.map(grade => :text(code_of(grade)))
+  prove every grade: Grade {
+    every row: Record {
+      if has_grade(row, grade) { selects(:one_of(field, codes), row) == listed.has(grade) }
+    }
+  } by {
+    selects_by_code(field, listed, codes, grade, row)
   }
 
   :one_of(field, codes)

@@ -563,7 +563,7 @@ test "a share whose condition isn't valid is refused, and the last one stays" {
 
 // ## Secrets
 
-// `two_worlds` tries each word that it has seen in each input. With the 185 grades of /systems,
+// `two_worlds` tries each word that it has seen in each input. With all the grades of /systems,
 // which reads no data, that takes five times as long.
 fn serve_without_charts() {
   with Db = db.open_from_settings(db.all_serializable()), session.Sessions = session_sql.in_db() {
