@@ -78,6 +78,13 @@ pub fn own_view(climber: SignedIn<Text>) -> View {
 
 // Fails with the same 404 whether the climber hasn't shared or doesn't exist.
 pub fn shared_view(edit tx: Tx, coach: SignedIn<Text>, climber_name: Str) -> View {
+  // There's no view without a share that this call has found, or without that share's condition.
+  claim if succeeds {
+    any db.Tx.one<Received>(_, _) returned found {
+      found is some(given) and given.condition == result.limit
+    }
+  }
+
   named = climbers_of(coach).where("name = {climber_name}")
   share = shares_with(coach).where("climber_id = (select id from {named})")
   received = error.found(tx.one<Received>("select * from {share}"))

@@ -43,6 +43,10 @@ fn formula_for(typed: Str, today: Date) -> Text {
 const formula_signs = ascii_set(`=<>("`)
 
 fn Condition.filter(self) -> Filter {
+  claim if succeeds and not @formula.is_empty() {
+    filters.parse(@formula) returns typed and says_the_same(result, typed, @system)
+  }
+
   if @formula.is_empty() { return filters.everything() }
   resolve(filters.parse(@formula), @system)
 }
@@ -53,6 +57,11 @@ pub fn Condition.check(self, view: View) { _ = query_for(view, self) }
 // Returns the ids of the view's ascents that pass both its limit and `condition`. It fails as
 // `check` does.
 pub fn accepted_ids(edit tx: Tx, view: View, condition: Condition) -> Set<Int> {
+  // The limit is the table's own rule, so that no condition can widen it.
+  claim before db_query.build(_, filter, _, _, _) { identical(filter, condition.filter()) }
+  claim before describe(described) { identical(described, view) }
+  claim never uses db_query.table except [describe]
+
   Set.of(tx.all<Int>("select id from {query_for(view, condition).rows<Accepted>()}"))
 }
 
@@ -84,6 +93,8 @@ data Fields is Row {
 }
 
 fn describe(view: View) -> db_query.Table {
+  claim if succeeds { identical(result.rule, view.limit.filter()) }
+
   rows: sql.Rows<Fields> = """
     select id, crag, crag_folded, route, route_folded, discipline, outdoors, system,
       system || ' ' || grade as grade, style, falls, rests, date

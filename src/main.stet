@@ -10,12 +10,23 @@ import server/http
 import server/members_sql
 import server/session
 import server/session_sql
+import ./access
 import ./accounts
 import ./ascents
 import ./charts
 import ./database
+import ./pyramid
 import ./reports
 import ./shares
+
+// Every route's pyramid is of a view that was granted in the same transaction, so a share that has
+// ended can't be used again.
+claim never uses pyramid.build except [reports.report]
+
+claim before reports.report(_, view, _) inside db.snapshot {
+  any access.own_view(_) returned own { identical(own, view) }
+    or any access.shared_view(_, _, _) returned given { identical(given, view) }
+}
 
 fn add_routes(edit router: http.Router<Text>) {
   charts.add_routes(edit router)

@@ -11,7 +11,7 @@ import ./access { View }
 import ./climbs { Style }
 import ./conditions
 import ./grades { System }
-import ./pyramid { Entry }
+import ./pyramid { Entry, Level }
 
 pub fn add_routes(edit router: http.Router<Text>) {
   // A full log takes a third of the default CPU time, which leaves too little on a slow machine.
@@ -51,7 +51,47 @@ fn download_shared(
   show_shared(coach, edit tx, name, choices).to_sheet()
 }
 
+spec fn are_entries_of(entries: [Entry], rows: [Logged], accepted: Set<Int>) -> Bool {
+  entries.size == rows.size and every at, row in rows {
+    entry = entries[at]
+    entry.is_wanted == accepted.has(row.id)
+      and entry.route_key == row.route_key
+      and entry.grade == row.system.grade_named(row.grade)
+      and (entry.style, entry.falls, entry.rests) == (row.style, row.falls, row.rests)
+      and (entry.date, entry.place_in_day) == (row.date, row.place_in_day)
+  }
+}
+
+spec fn shows(shown: Report, levels: [Level]) -> Bool {
+  shown.routes == levels.sum(level => level.routes)
+    and shown.levels.size == levels.size
+    and every at, line in shown.levels {
+      level = levels[at]
+      line.grade == level.grade.name()
+        and line.routes == level.routes
+        and line.latest == level.latest
+    }
+}
+
 fn report(edit tx: Tx, view: View, choices: Choices) -> Report {
+  // The pyramid is of all the rows that were read, and wants just those that the database accepted,
+  // under this view's limit and the condition that was typed.
+  claim before pyramid.build(entries, system) {
+    system == choices.system and any conditions.read(typed, read_in, _) returned wanted {
+      typed == choices.condition
+        and read_in == system
+        and any conditions.accepted_ids(_, viewed, asked) returned ids {
+          identical(viewed, view)
+            and asked == wanted
+            and any db.Tx.all<Logged>(_, _) returned rows { are_entries_of(entries, rows, ids) }
+        }
+    }
+  }
+
+  claim if succeeds {
+    any pyramid.build(_, _) returned built { shows(result, built) }
+  }
+
   condition = conditions.read(choices.condition, choices.system, Clock.now())
   wanted = conditions.accepted_ids(edit tx, view, condition)
   log = tx.all<Logged>("select * from {view.ascents}")
