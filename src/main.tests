@@ -11,6 +11,7 @@ import server/db { Schema }
 import server/scenarios { Reply, TestClient, anonymous, as_user, wait }
 import server/test_db
 import server/two_worlds
+import ./model { Climb }
 
 with scenarios
 
@@ -68,19 +69,6 @@ test "anyone can see how the systems line up" {
 }
 
 // ## The log
-
-data Climb is Json {
-  crag: Text = "Siurana",
-  route: Text,
-  discipline: Text = "sport",
-  outdoors: Bool = true,
-  system: Text = "french",
-  grade: Text = "6a",
-  style: Text = "redpoint",
-  falls: Int = 0,
-  rests: Int = 0,
-  date: Text = "2026-06-01",
-}
 
 fn send(client: TestClient, climb: Climb) -> Reply { client.post("/ascents", json.encode(climb)) }
 
@@ -668,6 +656,106 @@ test "pyramids of random logs match a plain model" {
     _ = ann.post("/shares", `{"coach":"cy","condition":"crag = 'margalef'"}`)
     expect sent_rows(cy, "/climbers/ann/pyramid", "before 2026-04")
       == model_pyramid(climbs, c => c.crag == "Margalef" and c.date < "2026-04")
+  })
+}
+
+// Returns the JSON reply's levels as a sheet has them.
+fn rows_of(reply: Reply) -> List<Text> {
+  report = json.parse(reply.body)
+  var rows = List<Text>(), total = 0
+  for level in report.at("levels").items() {
+    routes = level.at("routes").int()
+    rows.push("{level.at("grade").text()}|{routes}|{level.at("latest").opt_text() else ""}")
+    total += routes
+  }
+
+  expect report.at("routes").int() == total
+  rows
+}
+
+// A member, with what the model says that they've logged and shared, by each coach's name.
+data Member {
+  name: Text,
+  client: TestClient,
+  ids: List<Int> = [],
+  climbs: List<Climb> = [],
+  limits: Map<Text, model.Test> = Map(),
+}
+
+fn Member.log_any(edit self, edit rng: random.Rng) {
+  climb = model.random_ascent(edit rng)
+  @ids.push(log(@client, climb))
+  @climbs.push(climb)
+}
+
+fn Member.delete_any(edit self, edit rng: random.Rng) {
+  if @ids.is_empty() { return }
+  at = rng.below(@ids.size)
+  expect @client.delete("/ascents/{@ids.remove(at)}").status() == 204
+  @climbs.remove(at)
+}
+
+fn Member.share_any(edit self, coach_name: Str, edit rng: random.Rng) {
+  system = model.random_system(edit rng)
+  limit = model.random_condition(edit rng, system)
+  body = json.object().put("coach", coach_name).put("condition", limit.typed).put("system", system)
+  expect @client.post("/shares", body.finish()).status() == 204
+  @limits[coach_name] = limit.test
+}
+
+fn Member.stop_sharing(edit self, coach_name: Str) {
+  was_shared = @limits.swap_remove(coach_name) is not none
+  expect @client.delete("/shares/{coach_name}").status() == if was_shared { 204 } else { 404 }
+}
+
+fn Member.look_at(self, owner: Member, edit rng: random.Rng) {
+  system = model.random_system(edit rng)
+  asked = model.random_condition(edit rng, system)
+  is_own = @name == owner.name
+  path = if is_own { "/pyramid" } else { "/climbers/{owner.name}/pyramid" }
+  choices = query(asked.typed, system)
+  (reply, sheet) = (@client.get("{path}{choices}"), @client.get("{path}.csv{choices}"))
+  var tests: List<model.Test> = [asked.test]
+  if not is_own {
+    limit = owner.limits.get(@name) else {
+      expect reply.status() == 404 and sheet.status() == 404
+      return
+    }
+
+    tests.push(limit)
+  }
+
+  expected = model.expected_rows(owner.climbs, system, tests)
+  expect rows_of(reply) == expected
+  expect cells(sheet)[1..] == expected
+}
+
+// The coaches climb too, so a share may go either way between them.
+test "as members log, delete and share, each pyramid and refusal matches the full model" (
+  seed: u32,
+) {
+  set_time_limit(120s)
+  with_server(() => {
+    var rng = random.new(seed)
+    var members: List<Member> = [
+      Member { name: "ann", client: climber("ann") },
+      Member { name: "cy", client: coach("cy") },
+      Member { name: "di", client: coach("di") },
+    ]
+    for edit member in members {
+      for _ in 0..25 { member.log_any(edit rng) }
+    }
+
+    for _ in 0..200 {
+      (actor, coach_name) = (rng.below(3), ["cy", "di"][rng.below(2)])
+      match rng.below(20) {
+        0..=2 => members[actor].log_any(edit rng)
+        3..=4 => members[actor].delete_any(edit rng)
+        5..=8 => members[actor].share_any(coach_name, edit rng)
+        9 => members[actor].stop_sharing(coach_name)
+        else => members[actor].look_at(members[rng.below(3)], edit rng)
+      }
+    }
   })
 }
 
