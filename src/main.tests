@@ -8,7 +8,7 @@ import sql
 import tasks
 import server/access_test { Customer }
 import server/db { Schema }
-import server/scenarios { Reply, TestClient, anonymous, as_user, wait }
+import server/scenarios { Reply, TestClient, anonymous, as_user, move_clock, wait }
 import server/test_db
 import server/two_worlds
 import ./model { Climb }
@@ -530,6 +530,29 @@ test "a condition on a share limits all that its coach sees" {
   })
 }
 
+test "a share's dates stay as they were when it was given" {
+  with_server(() => {
+    ann = climber_with_sends("ann")
+    _ = coach("cy")
+    _ = ann.post("/shares", `{"coach":"cy","condition":"last year"}`)
+    move_clock(24h * 366)
+    expect drawn(log_in("cy").get("/climbers/ann/pyramid?system=french")) == "6a+:1 6a:1 5c+:1 5c:1"
+    expect pyramid_of(log_in("ann"), "last year") == ""
+  })
+}
+
+test "a share's test of grade is false of the other family, so its opposite lets that through" {
+  with_server(() => {
+    (ann, cy) = (climber("ann"), coach("cy"))
+    _ = log(ann, Climb { route: "A", discipline: "boulder", system: "hueco", grade: "V3" })
+    for (condition, seen) in [("grade < '7a'", ""), ("not grade >= '7a'", "V3:1")] {
+      body = json.object().put("coach", "cy").put("condition", condition).put("system", "french")
+      expect ann.post("/shares", body.finish()).status() == 204
+      expect drawn(cy.get("/climbers/ann/pyramid?system=hueco")) == seen
+    }
+  })
+}
+
 test "a share whose condition isn't valid is refused, and the last one stays" {
   with_server(() => {
     (ann, cy) = (climber_with_sends("ann"), coach("cy"))
@@ -730,6 +753,10 @@ fn Member.look_at(self, owner: Member, edit rng: random.Rng) {
   expect cells(sheet)[1..] == expected
 }
 
+fn names_in(page: Reply) -> List<Text> {
+  List.filled_by(page.int_at("items.size"), at => page.text_at("items.{at}.name"))
+}
+
 // The coaches climb too, so a share may go either way between them.
 test "as members log, delete and share, each pyramid and refusal matches the full model" (
   seed: u32,
@@ -755,6 +782,15 @@ test "as members log, delete and share, each pyramid and refusal matches the ful
         9 => members[actor].stop_sharing(coach_name)
         else => members[actor].look_at(members[rng.below(3)], edit rng)
       }
+    }
+
+    for member in members {
+      sharers = members.filter(other => other.limits.has(member.name)).map(other => other.name)
+      expect names_in(member.client.get("/climbers")) == sharers
+      expect names_in(member.client.get("/shares")) == member.limits.keys().sorted()
+
+      // A share's condition hides many of the ascents on which a coach's would be tried.
+      for _ in 0..60 { member.look_at(member, edit rng) }
     }
   })
 }
