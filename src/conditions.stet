@@ -147,9 +147,8 @@ fn resolve(filter: Filter, system: System?) -> Filter {
       accepted = grades_that_pass(needed(system), mirrored(comparison), limit)
       converts_to_any(right, needed(system), accepted)
     }
-    :one_of(field, values) if is_grade(field) => {
+    :one_of(field, values) if is_grade(field) =>
       converts_to_any(field, needed(system), grades_in(values, needed(system)))
-    }
     :compare(field, :equal, :value(value)) | :compare(:value(value), :equal, field) => {
       check_choice(field, value)
       filter

@@ -117,8 +117,10 @@ pub proof fn routes_that_dont_count_leave_no_trace(
 
   each_route_is_judged_alone(log, hidden)
   each_route_is_judged_alone(other, hidden)
+
+  // Taking out the hidden routes takes out nothing that counts, in either log.
   prove without(counted(log), hidden) == counted(log)
-  prove without(counted(other), hidden) == counted(other)
+    and without(counted(other), hidden) == counted(other)
   prove counted(log) == counted(other)
 }
 
@@ -136,8 +138,6 @@ pub proof fn only_the_order_of_places_matters(log: [Entry], other: [Entry], syst
   }
 
   claim build(log, system) == build(other, system)
-
-  prove every at in 0..log.size { counts(log, at) == counts(other, at) }
 
   same_sends(log, other)
 }

@@ -35,8 +35,6 @@ proof fn counted_up_to(log: [Entry], end: Int) {
   if end > 0 {
     counted_up_to(log, end - 1)
     counts_by_its_neighbors(log, end - 1)
-    prove [log[end - 1]] + log[end..] == log[end - 1..]
-    prove log[..end][..end - 1] == log[..end - 1]
   }
 }
 
@@ -54,12 +52,13 @@ proof fn counted_in_without(front: [Entry], back: [Entry], routes: [Text]) {
   if front.last() is some(last) {
     before = front[..front.size - 1]
     counted_in_without(before, [last] + back, routes)
-    prove front == before + [last]
     if routes.has(last.route_key) {
       prove without(front, routes) == without(before, routes)
       prove without([last] + back, routes) == without(back, routes)
     } else {
       other_routes_are_no_rivals(before, last, back, routes)
+
+      // The ascent stays, on both sides of the cut.
       prove without(front, routes) == without(before, routes) + [last]
       prove without([last] + back, routes) == [last] + without(back, routes)
     }
@@ -69,12 +68,11 @@ proof fn counted_in_without(front: [Entry], back: [Entry], routes: [Text]) {
 proof fn each_route_is_judged_alone(log: [Entry], routes: [Text]) {
   claim without(counted(log), routes) == counted(without(log, routes))
 
-  rest = without(log, routes)
   counted_up_to(log, log.size)
-  counted_up_to(rest, rest.size)
   counted_in_without(log, [], routes)
 }
 
+// Two logs give the same sends if they count the same positions.
 proof fn same_sends(log: [Entry], other: [Entry]) {
   require log.size == other.size
   require every at in 0..log.size {
