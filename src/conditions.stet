@@ -62,6 +62,12 @@ pub fn accepted_ids(edit tx: Tx, view: View, condition: Condition) -> Set<Int> {
   claim before describe(described) { identical(described, view) }
   claim never uses db_query.table except [describe]
 
+  claim if succeeds {
+    db_query.build returned _ and any db.Tx.all<Int>(_, _) returned ids {
+      every id: Int { result.has(id) == ids.has(id) }
+    }
+  }
+
   Set.of(tx.all<Int>("select id from {query_for(view, condition).rows<Accepted>()}"))
 }
 
@@ -257,8 +263,7 @@ fn converts_to_any(field: Operand, system: System, accepted: [Grade]) -> Filter 
   }
 
   passing =
-    every_grade().filter(grade => { grade.convert(system) is some(shown) and accepted.has(shown) })
-
+    every_grade().filter(grade => grade.convert(system) is some(shown) and accepted.has(shown))
   has_any_code(field, passing)
 }
 
