@@ -6,6 +6,7 @@
 - **Whose filter applies when a coach looks?** Both. A climber may put a condition on a share, and the coach's own condition can only narrow that. A share with no condition covers all of the climber's sends.
 - **Is a top rope without falls or rests clean?** We say yes, as the spec only rules out falls and rests. So a later lead of that route is a repeat, and `style != "top_rope"` leaves the route out.
 - **When is "last spring"?** The latest spring that has ended, by northern seasons of whole months (spring is March to May) and by the date in UTC. A climber in the south should name a month or a date.
+- **Do "routes" and "problems" name disciplines?** We say no, and skip them. So "outdoor problems" accepts roped climbs too, even on a share, and "routes and boulders" accepts only boulders. The reply and the list of shares show the formula that was read.
 
 ## Rules that must always hold
 1. A route counts once in my pyramid, at the date of my first clean ascent of it.
@@ -14,15 +15,18 @@
 4. A grade that's converted to another system and back is in the band it started in.
 5. My pyramid never counts an ascent that my condition rejects.
 6. Nobody sees my pyramid unless I'm sharing it with them now, and nobody else's ascents are in it.
+7. My coach sees only what my share's condition accepts, and nothing that they're sent depends on the routes that it leaves out.
 
 ## Other rules
-- Two ascents are of one route if their crag's and route's names match, whatever their case, spacing or kind of apostrophe. A boulder and a roped climb are never one route. A condition compares those names in the same way.
+- Two ascents are of one route if their crag's and route's names match, whatever their case, spacing or kind of apostrophe. A boulder and a roped climb are never one route. A condition compares those names in the same way, so `starts_with "la "` ignores its last space.
 - Of two clean ascents of a route on one day, the first is the one that was logged first.
 - A route has the grade of its first clean ascent, even if a later ascent gives another.
 - An ascent with falls or rests is logged whatever its style, even as a redpoint.
 - A pyramid in a roped system leaves out boulders, and one in a bouldering system leaves out roped climbs.
 - A pyramid runs from the hardest grade that counts down to the easiest, and keeps the empty grades between them.
 - A grade that spans two of another system's converts to the easier.
+- A test of `grade` is false of the other family's ascents, so its opposite is true of them. A share limited to `not grade >= "7a"` shows every boulder.
+- An ascent's id is random. Those that the first release saved keep the ids that they got from one counter, so a coach's conditions on `id` can still find the gaps between those.
 - An ascent's date has to have begun in some time zone.
 - "Since" a period includes all of it, and "before" it includes none of it.
 - A share's condition has its dates fixed when it's given, and its coach can read it. Sharing again replaces it.
