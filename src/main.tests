@@ -530,6 +530,16 @@ test "a condition on a share limits all that its coach sees" {
   })
 }
 
+test "a share of problems shows no roped climbs" {
+  with_server(() => {
+    (ann, cy) = (climber_with_sends("ann"), coach("cy"))
+    _ = log(ann, Climb { route: "Bloc", discipline: "boulder", system: "hueco", grade: "V3" })
+    expect ann.post("/shares", `{"coach":"cy","condition":"outdoor problems"}`).status() == 204
+    expect drawn(cy.get("/climbers/ann/pyramid?system=hueco")) == "V3:1"
+    expect drawn(cy.get("/climbers/ann/pyramid?system=french")) == ""
+  })
+}
+
 test "a share's dates stay as they were when it was given" {
   with_server(() => {
     ann = climber_with_sends("ann")

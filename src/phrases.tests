@@ -20,12 +20,21 @@ test "neighbors on one topic are alternatives" {
     == "(date >= 2024-01-01 and date <= 2024-12-31 or date >= 2026-01-01 and date <= 2026-12-31)"
 }
 
+test "problems are boulders" {
+  expect read("outdoor problems") == `outdoors and discipline = "boulder"`
+  expect read("boulder problems") == `discipline = "boulder"`
+}
+
 test "words that could be misread aren't read at all" {
   text = each(
     "sport routes on granite",
     "not sport",
     "sport or outdoors",
     "sport flashes and trad onsights",
+    "outdoor routes and indoor boulders",
+    "routes and boulders",
+    "top rope flashes",
+    "last spring 2025",
     "since 2026 or without falls",
     "or sport",
     "sport or",
