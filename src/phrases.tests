@@ -1,4 +1,5 @@
-import filters
+import filters { Record }
+import random { Rng }
 
 fn read(text: Str, today: Str = "2027-01-07") -> Text? {
   to_formula(text, Date.parse(today) else panic("the test names a real date"))
@@ -68,4 +69,107 @@ test "whatever is understood becomes a valid formula" (picks: List<u8>, today: D
     .list()
   text = picks.map(pick => known[Int(pick) % known.size]).join(" ")
   if to_formula(text, today) is some(formula) and formula != "" { _ = filters.parse(formula) }
+}
+
+// ## Against what a climber means
+// A description is a noun with words around it, as in "outdoor sport routes in 2025". It means the
+// climbs of which every one of its words is true.
+
+data Word { text: Str, topic: Str, meaning: Str }
+
+const adjectives: [(Str, Str, Str)] = [
+  ("sport", "discipline", `discipline = "sport"`),
+  ("trad", "discipline", `discipline = "trad"`),
+  ("flash", "style", `style = "flash"`),
+  ("top rope", "style", `style = "top_rope"`),
+  ("outdoor", "place", "outdoors"),
+  ("indoor", "place", "not outdoors"),
+]
+
+const nouns: [(Str, Str, Str)] = [
+  ("routes", "noun", "true"),
+  ("sends", "noun", "true"),
+  ("boulders", "discipline", `discipline = "boulder"`),
+  ("problems", "discipline", `discipline = "boulder"`),
+  ("boulder problems", "discipline", `discipline = "boulder"`),
+]
+
+const adverbs: [(Str, Str, Str)] = [
+  ("outdoors", "place", "outdoors"),
+  ("indoors", "place", "not outdoors"),
+  ("in 2026", "period", "date >= 2026-01-01"),
+  ("last spring", "period", "date = 2026-04-01"),
+]
+
+fn pick(edit rng: Rng, count: Int, words: [(Str, Str, Str)]) -> List<Word> {
+  List.filled_by(count, _ => {
+    (text, topic, meaning) = words[rng.below(words.size)]
+    Word { text, topic, meaning }
+  })
+}
+
+fn random_description(edit rng: Rng) -> List<Word> {
+  (before, after) = (rng.below(3), rng.below(3))
+  pick(edit rng, before, adjectives) + pick(edit rng, 1, nouns) + pick(edit rng, after, adverbs)
+}
+
+fn typed(words: [Word]) -> Text { words.map(word => word.text).join(" ") }
+
+fn every_climb() -> List<Record> {
+  var climbs = List<Record>()
+  for discipline in ["sport", "trad", "boulder"] {
+    for style in ["flash", "top_rope", "redpoint"] {
+      for day in ["2025-04-01", "2026-04-01", "2026-10-01"] {
+        for outdoors in [true, false] {
+          var climb = Record()
+          climb["discipline"] = :text(discipline)
+          climb["style"] = :text(style)
+          climb["date"] = :date(Date.parse(day) else panic("it's a real date"))
+          climb["outdoors"] = :bool(outdoors)
+          climbs.push(climb)
+        }
+      }
+    }
+  }
+
+  climbs
+}
+
+// Returns where the climbs that a formula accepts are in `every_climb`.
+fn accepted_by(formula: Str) -> List<Int> {
+  filter = if formula.is_empty() { filters.everything() } else { filters.parse(formula) }
+  var accepted = List<Int>()
+  for at, climb in every_climb() {
+    if filter.matches(climb) else panic("a climb has each field") { accepted.push(at) }
+  }
+
+  accepted
+}
+
+fn meant_by(words: [Word]) -> List<Int> {
+  accepted_by(words.map(word => word.meaning).join(" and "))
+}
+
+test "a description is read as it's meant, and only refused if it repeats a topic" (seed: u32) {
+  var rng = random.new(seed)
+  words = random_description(edit rng)
+  match read(typed(words)) {
+    some(formula) => expect accepted_by(formula) == meant_by(words)
+    none => expect Set.of(words.map(word => word.topic)).size < words.size
+  }
+}
+
+// A word may be meant for both, as in "outdoor sport routes and boulders", so this allows either.
+test "two descriptions accept some climbs of each and no others, or are refused" (seed: u32) {
+  var rng = random.new(seed)
+  for _ in 0..50 {
+    (one, other) = (random_description(edit rng), random_description(edit rng))
+    joint = [" and ", " or ", ", "][rng.below(3)]
+    accepted = accepted_by(read("{typed(one)}{joint}{typed(other)}") else continue)
+    (of_one, of_other) = (meant_by(one), meant_by(other))
+    expect accepted.all(climb => of_one.has(climb) or of_other.has(climb))
+    for meant in [of_one, of_other] {
+      expect meant.is_empty() or meant.any(climb => accepted.has(climb))
+    }
+  }
 }
