@@ -6,7 +6,7 @@
 - **Whose filter applies when a coach looks?** Both. A climber may put a condition on a share, and the coach's own condition can only narrow that. A share with no condition covers all of the climber's sends.
 - **Is a top rope without falls or rests clean?** We say yes, as the spec only rules out falls and rests. So a later lead of that route is a repeat, and `style != "top_rope"` leaves the route out.
 - **When is "last spring"?** The latest spring that has ended, by northern seasons of whole months (spring is March to May) and by the date in UTC. A climber in the south should name a month or a date.
-- **Do "routes" and "problems" name disciplines?** We say no, and skip them. So "outdoor problems" accepts roped climbs too, even on a share, and "routes and boulders" accepts only boulders. The reply and the list of shares show the formula that was read.
+- **Does "routes" leave out boulders?** We say no, since the spec calls anything that's logged a route. So a share of "outdoor routes" shows outdoor boulders too, and "sport and trad" is the way to leave them out. The other answer is that it means roped climbs. "Problems" does mean boulders.
 
 ## Rules that must always hold
 1. A route counts once in my pyramid, at the date of my first clean ascent of it.
@@ -28,6 +28,7 @@
 - A test of `grade` is false of the other family's ascents, so its opposite is true of them. A share limited to `not grade >= "7a"` shows every boulder.
 - An ascent's id is random. Those that the first release saved keep the ids that they got from one counter, so a coach's conditions on `id` can still find the gaps between those.
 - An ascent's date has to have begun in some time zone.
+- In plain words, "and" between two topics means that both apply, so "onsights and boulders" is the boulders that were onsighted.
 - "Since" a period includes all of it, and "before" it includes none of it.
 - A share's condition has its dates fixed when it's given, and its coach can read it. Sharing again replaces it.
 - A coach can't list a climber's ascents, but can learn about the ones that count by trying conditions, such as on a crag's name.

@@ -3,39 +3,41 @@
 // shape.
 import time { Date, YearMonth }
 
-// Neighboring clauses on one topic are alternatives, as in "sport and trad". Every limit applies.
+// Clauses on one topic are alternatives, as in "sport and trad". Every limit applies.
 type Topic = discipline | style | place | period | limit
 
+// An empty formula accepts every ascent.
 data Clause { topic: Topic, formula: Text }
 
 // Returns none unless every word is understood, since skipping one would count the wrong ascents.
 pub fn to_formula(text: Str, today: Date) -> Text? {
-  spaced = text.lower_ascii().replace(",", " ")
+  spaced = text.lower_ascii().replace(",", " , ")
   var words = Words { all: spaced.words().list() }, groups = List<List<Clause>>()
+  var has_discipline = false  // since the last comma, "and" or "or"
   while not words.are_used_up() {
-    if words.eat(fillers) { continue }
-    if words.eat(["and"]) {
-      if words.are_used_up() { return none }
-      continue
-    }
-
-    is_alternative = words.eat(["or"])
+    if words.eat(["all"]) or (has_discipline and words.eat(general_nouns)) { continue }
+    is_alternative = words.eat(["or", ", or"])
+    is_joined = is_alternative or words.eat(["and", ", and", ","])
     clause = try words.clause(today)
+    has_discipline = clause.topic == :discipline or (has_discipline and not is_joined)
     if clause.topic != :limit and groups.last() is some(group) and group[0].topic == clause.topic {
+      // "top rope flashes" and "routes, sport" aren't alternatives.
+      if not is_joined or clause.formula.is_empty() or group[0].formula.is_empty() { return none }
       groups[groups.size - 1].push(clause)
       continue
     }
 
-    // "sport or outdoors" and "sport flashes and trad onsights" need a formula's parentheses.
+    // "sport or outdoors" and "outdoor routes and indoor boulders" need a formula's parentheses.
     is_repeated = clause.topic != :limit and groups.any(group => group[0].topic == clause.topic)
     if is_alternative or is_repeated { return none }
     groups.push([clause])
   }
 
-  groups.map(either).join(" and ")
+  groups.map(either).filter(formula => not formula.is_empty()).join(" and ")
 }
 
-const fillers: [Str] = ["all", "ascents", "climbs", "problems", "routes", "sends"]
+// After a discipline these add nothing, as in "sport routes". Otherwise they name every discipline.
+const general_nouns: [Str] = ["ascents", "climbs", "routes", "sends"]
 
 fn either(clauses: List<Clause>) -> Text {
   joined = clauses.map(clause => clause.formula).join(" or ")
@@ -62,7 +64,9 @@ fn Words.eat(edit self, phrases: [Str]) -> Bool {
 const fixed_clauses: [([Str], Topic, Str)] = [
   (["sport"], :discipline, `discipline = "sport"`),
   (["trad"], :discipline, `discipline = "trad"`),
+  (["boulder problems", "bouldering problems", "problems"], :discipline, `discipline = "boulder"`),
   (["boulder", "boulders", "bouldering"], :discipline, `discipline = "boulder"`),
+  (general_nouns, :discipline, ""),
   (["onsight", "onsights"], :style, `style = "onsight"`),
   (["flash", "flashes"], :style, `style = "flash"`),
   (["redpoint", "redpoints"], :style, `style = "redpoint"`),

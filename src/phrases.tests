@@ -15,6 +15,7 @@ expect read("since 2025-06 before 2026") == "date >= 2025-06-01 and date < 2026-
 test "neighbors on one topic are alternatives" {
   both = `(discipline = "sport" or discipline = "trad")`
   expect read("sport and trad routes") == both and read("sport or trad") == both
+  expect read("sport routes, and trad routes") == both
   expect read("sport onsights, flashes")
     == `discipline = "sport" and (style = "onsight" or style = "flash")`
   expect read("in 2024 and 2026")
@@ -65,7 +66,7 @@ test "a season is the last one only once it has ended" {
 }
 
 test "whatever is understood becomes a valid formula" (picks: List<u8>, today: Date) {
-  known = "sport trad flash indoors or and since before in last this spring year without falls 2026".words()
+  known = "sport trad routes , flash indoors or and since before in last this spring year without falls 2026".words()
     .list()
   text = picks.map(pick => known[Int(pick) % known.size]).join(" ")
   if to_formula(text, today) is some(formula) and formula != "" { _ = filters.parse(formula) }
