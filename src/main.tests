@@ -204,6 +204,17 @@ test "a route counts once, and its next clean ascent takes over if the first is 
   })
 }
 
+test "a route counts once, whether its quotes were typed on a phone or on a keyboard" {
+  with_server(() => {
+    ann = climber("ann")
+    for route in ["Rock 'n' Roll", "Rock ‘n’ Roll", `The "Nose"`, "The “Nose”"] {
+      _ = log(ann, Climb { route })
+    }
+
+    expect pyramid_of(ann, "") == "6a:2"
+  })
+}
+
 // These rows are written out as the first release saved them. Never update them to suit a change.
 const first_release_steps = 8
 
