@@ -6,6 +6,20 @@ test "case, spacing and the kind of apostrophe don't make another route" {
   expect route_key(:roped, "Big Wall", "Left") != route_key(:roped, "Big", "Wall Left")
 }
 
+// What keyboards, phones and word processors put for an apostrophe, and for a double quote.
+const apostrophes: [Str] = ["'", "’", "‘", "‚", "‛", "ʼ", "ʻ", "´", "`", "′", "＇"]
+const double_quotes: [Str] = ["\"", "”", "“", "„", "\u{201f}", "\u{2033}", "\u{ff02}"]
+
+test "two names are of one route just if their marks are of one kind, wherever they are" {
+  (one, other) = (each(apostrophes + double_quotes), each(apostrophes + double_quotes))
+  is_one_kind = apostrophes.has(one) == apostrophes.has(other)
+  for pattern in ["_Tis", "L_Ami", "Rockin_", "Rock _n_ Roll", "_"] {
+    (name, retyped) = (pattern.replace("_", one), pattern.replace("_", other))
+    expect (route_key(:roped, "A", name) == route_key(:roped, "A", retyped)) == is_one_kind
+    expect (route_key(:roped, name, "A") == route_key(:roped, retyped, "A")) == is_one_kind
+  }
+}
+
 // ## What's already saved
 // If one of these fails, even after an upgrade of Stet, the saved ascents need a migration. The
 // hashes were worked out by another program.

@@ -62,17 +62,17 @@ const crags: [[Str]] = [
 ]
 
 const routes: [[Str]] = [
-  ["l'ami", "L’Ami", "L'AMI"],
+  ["l'ami", "L’Ami", "L'AMI", "L‘Ami", "L´ami"],
   ["la rambla", "La  Rambla", "la\u{a0}rambla"],
   ["larambla", "LaRambla"],
   ["grosse wand", "Große Wand", "GROSSE\tWAND"],
-  ["100% \"pur\"", "100% \"Pur\""],
+  ["100% \"pur\"", "100% \"Pur\"", "100% “Pur”"],
   ["siurana", "Siurana"],
 ]
 
 const parts: [[Str]] = [
   ["la", "LA"],
-  ["l'a", "L’A"],
+  ["l'a", "L’A", "lʼa"],
   ["cé", "CÉ"],
   ["ss", "ß"],
   ["a r", "A  R"],
