@@ -18,7 +18,7 @@
 7. My coach sees only what my share's condition accepts, and nothing that they're sent depends on the routes that it leaves out.
 
 ## Other rules
-- Two ascents are of one route if their crag's and route's names match, whatever their case, spacing or kind of apostrophe. A boulder and a roped climb are never one route. A condition compares those names in the same way, so `starts_with "la "` ignores its last space.
+- Two ascents are of one route if their crag's and route's names match, whatever their case, spacing or kind of apostrophe or double quote. A boulder and a roped climb are never one route. A condition compares those names in the same way, so `starts_with "la "` ignores its last space.
 - Of two clean ascents of a route on one day, the first is the one that was logged first.
 - A route has the grade of its first clean ascent, even if a later ascent gives another.
 - An ascent with falls or rests is logged whatever its style, even as a redpoint.

@@ -32,9 +32,23 @@ pub fn route_key(family: Family, crag: Str, route: Str) -> Text {
 pub fn folded(name: Str) -> Text {
   var spaced = ""
   for char in name.chars {
-    // Phones type a curly apostrophe, where keyboards type a straight one.
-    spaced.push_char(if char.is_space() { ' ' } else if char == '’' { '\'' } else { char })
+    spaced.push_char(if char.is_space() { ' ' } else { char })
   }
 
-  unicode.name_key(spaced.words().list().join(" "))
+  // This comes last, so that a migration can do the same to the saved names.
+  var plain = ""
+  for char in unicode.name_key(spaced.words().list().join(" ")).chars {
+    plain.push_char(straightened(char))
+  }
+
+  plain
+}
+
+// Phones and word processors type curly quotes, and some keyboards have only an accent.
+fn straightened(char: Char) -> Char {
+  match char {
+    '‘' | '’' | '‚' | '‛' | 'ʼ' | 'ʻ' | '´' | '`' | '′' | '＇' => '\''
+    '“' | '”' | '„' | '\u{201f}' | '\u{2033}' | '\u{ff02}' => '"'
+    else => char
+  }
 }

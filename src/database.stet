@@ -82,5 +82,24 @@ pub Migrations is db.Schema {
       "drop_ascent_id_counter",
       "alter table ascent alter column id drop default; drop sequence ascent_id_seq",
     ),
+    // This does what `climbs.straightened` and `climbs.route_key` do. An older build would save
+    // a repeat under its old key.
+    db.step(
+      "straighten_quotes_in_names",
+      """
+        with marks (curly, straight) as (
+          values ('‘‚‛ʼʻ´`′＇“”„\u{201f}\u{2033}\u{ff02}', repeat(chr(39), 9) || repeat(chr(34), 6))),
+        plain as (
+          select id, case discipline when 'boulder' then 'boulder' else 'roped' end as family,
+            translate(crag_folded, curly, straight) as crag,
+            translate(route_folded, curly, straight) as route
+          from ascent, marks)
+        update ascent set crag_folded = plain.crag, route_folded = plain.route,
+          route_key = encode(sha256(convert_to(
+            array_to_json(array[plain.family, plain.crag, plain.route])::text, 'UTF8')), 'hex')
+        from plain
+        where plain.id = ascent.id and (plain.crag, plain.route) <> (crag_folded, route_folded)
+        """,
+    ).block_rollback(),
   ]
 }

@@ -239,9 +239,9 @@ const first_release_rows: [Sql] = [
 ]
 
 // Starts the server on the first release's database, and passes the scene the owner of its ascents.
-fn with_old_ascents(scene: fn(TestClient)) {
+fn with_old_ascents(rows: [Sql], scene: fn(TestClient)) {
   steps = database.Migrations.steps[..first_release_steps]
-  test_db.run(main, steps, inserts: first_release_rows, () => {
+  test_db.run(main, steps, inserts: rows, () => {
     ann = climber("ann")
     with db.Pool = db.new_pool(), db.Db = test_db.of_scene() {
       _ = db.execute("update ascent set climber_id = (select id from profile)")
@@ -252,7 +252,7 @@ fn with_old_ascents(scene: fn(TestClient)) {
 }
 
 test "a repeat of a route that the first release saved is still a repeat" {
-  with_old_ascents(ann => {
+  with_old_ascents(first_release_rows, ann => {
     _ = log(ann, Climb { crag: "Céüse", route: "L’Ami de Tout le Monde", grade: "8a" })
     _ = log(ann, Climb { crag: "CÉÜSE", route: "l'ami de tout  le monde", discipline: "trad" })
     expect drawn(ann.get("/pyramid?system=french")) == "8b:1"
@@ -262,7 +262,7 @@ test "a repeat of a route that the first release saved is still a repeat" {
 }
 
 test "ascents that the first release saved on one day keep their order, ahead of new ones" {
-  with_old_ascents(ann => {
+  with_old_ascents(first_release_rows, ann => {
     _ = log(ann, Climb {
       route: "La Rambla",
       discipline: "boulder",
@@ -274,6 +274,44 @@ test "ascents that the first release saved on one day keep their order, ahead of
     expect pyramid_of(ann, "", "hueco") == "V3:1"
     expect ann.delete("/ascents/901").status() == 204
     expect pyramid_of(ann, "", "hueco") == "V2:1"
+  })
+}
+
+// The keys were worked out by another program. The first name also has what JSON escapes.
+const rows_with_curly_quotes: [Sql] = [
+  "insert into st_member (id, name, login_name, stamp) values ('old', 'old', 'old', '')",
+  """
+    insert into ascent (climber_id, crag, crag_folded, route, route_folded, route_key,
+      discipline, outdoors, system, grade, style, falls, rests, date)
+    select 'old', 'Siurana', 'siurana', name, name,
+      '2b2583ac24794b8cd4499b1f79e11cc5005deb586b37e3c22fe5f730ff402f23',
+      'trad', true, 'french', '8b', 'flash', 0, 0, '2025-06-01'
+    from (values ('‘‚‛ʼʻ´`′＇ “”„\u{201f}\u{2033}\u{ff02} 岩' || chr(92) || chr(1))) logged (name)
+    """,
+  """
+    insert into ascent (climber_id, crag, crag_folded, route, route_folded, route_key,
+      discipline, outdoors, system, grade, style, falls, rests, date)
+    values ('old', 'O‘ahu', 'o‘ahu', 'Arch', 'arch',
+      'd8e2bb9e83bab31a8d078ee91df32e6230eb00fd9ff2863e8c32918c65b16273',
+      'boulder', true, 'hueco', 'V3', 'flash', 0, 0, '2025-06-01')
+    """,
+]
+
+test "a route that was saved with curly quotes is the one that's logged with straight ones" {
+  with_old_ascents(rows_with_curly_quotes, ann => {
+    _ = log(ann, Climb { route: "{"'".repeat(9)} {`"`.repeat(6)} 岩\\\u{1}" })
+    expect pyramid_of(ann, "") == "8b:1" and pyramid_of(ann, `route contains "'' "`) == "8b:1"
+
+    _ = log(ann, Climb {
+      crag: "O'ahu",
+      route: "Arch",
+      discipline: "boulder",
+      system: "hueco",
+      grade: "V1",
+    })
+
+    expect pyramid_of(ann, "", "hueco") == "V3:1"
+    expect pyramid_of(ann, `crag = "O‘ahu"`, "hueco") == "V3:1"
   })
 }
 
