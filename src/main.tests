@@ -675,6 +675,21 @@ test "a coach can't tell that their share leaves out a route" {
   })
 }
 
+test "a coach can't search for the gaps between the first release's ids" {
+  with_old_ascents(first_release_rows, ann => {
+    cy = coach("cy")
+    _ = share(ann, "cy")
+    expect cy.get("/climbers/ann/pyramid{query("id = 1")}").status() == 400
+    expect cy.get("/climbers/ann/pyramid.csv{query("outdoors or not (2 > id)")}").status() == 400
+
+    // The climber can still pick out their own ascents, for a pyramid or for a share.
+    expect pyramid_of(ann, "id = 1") == "8b:1"
+    expect ann.post("/shares", `{"coach":"cy","condition":"id != 1"}`).status() == 204
+    expect drawn(cy.get("/climbers/ann/pyramid?system=french")) == ""
+    expect drawn(cy.get("/climbers/ann/pyramid?system=hueco")) == "V3:1"
+  })
+}
+
 // ## Against a plain model
 // The model is written from the spec, and calls nothing of the server's.
 
