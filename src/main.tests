@@ -218,8 +218,11 @@ test "a route counts once, whether its quotes were typed on a phone or on a keyb
 // These rows are written out as the first release saved them. Never update them to suit a change.
 const first_release_steps = 8
 
+const old_member: Sql =
+  "insert into st_member (id, name, login_name, stamp) values ('old', 'old', 'old', '')"
+
 const first_release_rows: [Sql] = [
-  "insert into st_member (id, name, login_name, stamp) values ('old', 'old', 'old', '')",
+  old_member,
   """
     insert into ascent (climber_id, crag, crag_folded, route, route_folded, route_key,
       discipline, outdoors, system, grade, style, falls, rests, date)
@@ -279,7 +282,7 @@ test "ascents that the first release saved on one day keep their order, ahead of
 
 // The keys were worked out by another program. The first name also has what JSON escapes.
 const rows_with_curly_quotes: [Sql] = [
-  "insert into st_member (id, name, login_name, stamp) values ('old', 'old', 'old', '')",
+  old_member,
   """
     insert into ascent (climber_id, crag, crag_folded, route, route_folded, route_key,
       discipline, outdoors, system, grade, style, falls, rests, date)
@@ -673,6 +676,56 @@ test "a coach can't tell that their share leaves out a route" {
     probes = ["", "id = 1", `route = "Pink"`]
     worlds.also_get(probes.map(condition => "/climbers/ann/pyramid{query(condition)}"))
   })
+}
+
+// The first release numbered these in turn, so a hidden ascent moved the ones after it.
+const old_log_with_hidden_routes: [Sql] = [
+  old_member,
+  """
+    insert into ascent (climber_id, crag, crag_folded, route, route_folded, route_key,
+      discipline, outdoors, system, grade, style, falls, rests, date)
+    select 'old', 'A', 'a', n, n, n, 'sport', n % 2 = 0, 'ewbank', 20 + n, 'flash', 0, 0, '2025-06-01'
+    from generate_series(1, 4) n
+    """,
+]
+
+const old_log_without_them: [Sql] = [
+  old_member,
+  """
+    insert into ascent (climber_id, crag, crag_folded, route, route_folded, route_key,
+      discipline, outdoors, system, grade, style, falls, rests, date)
+    select 'old', 'A', 'a', n, n, n, 'sport', true, 'ewbank', 20 + n, 'flash', 0, 0, '2025-06-01'
+    from generate_series(2, 4, 2) n
+    """,
+]
+
+// Tries each of the table's columns, including any that are added later, against each small number.
+fn coachs_replies(rows: [Sql]) -> List<Text> {
+  var replies = List<Text>()
+  with_old_ascents(rows, ann => {
+    cy = coach("cy")
+    _ = ann.post("/shares", `{"coach":"cy","condition":"outdoors"}`)
+    expect drawn(cy.get("/climbers/ann/pyramid?system=ewbank")) == "24:1 23:0 22:1"
+    columns = test_db.rows(
+      "select column_name from information_schema.columns where table_name = 'ascent' order by 1"
+    )
+    for column in columns {
+      field = column[0] else panic("a column has a name")
+      for n in 1..=4 {
+        for condition in ["{field} = {n}", "not (outdoors and {n} < {field})", "{field} in ({n})"] {
+          reply = cy.get("/climbers/ann/pyramid{query(condition, "ewbank")}")
+          replies.push("{condition}: {reply.status()} {reply.body}")
+        }
+      }
+    }
+  })
+
+  replies
+}
+
+test "no condition tells a coach that their share leaves out routes from the first release" {
+  expected = coachs_replies(old_log_without_them)
+  for at, reply in coachs_replies(old_log_with_hidden_routes) { expect reply == expected[at] }
 }
 
 test "a coach can't search for the gaps between the first release's ids" {
