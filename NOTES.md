@@ -26,7 +26,7 @@
 - A pyramid runs from the hardest grade that counts down to the easiest, and keeps the empty grades between them.
 - A grade that spans two of another system's converts to the easier.
 - A test of `grade` is false of the other family's ascents, so its opposite is true of them. A share limited to `not grade >= "7a"` shows every boulder.
-- An ascent's id is random. Those that the first release saved keep the ids that they got from one counter, so a coach's conditions on `id` can still find the gaps between those.
+- An ascent's id is random. Those that the first release saved keep the ids that they got from one counter, so a coach's condition can't test `id`. A share's own condition can.
 - An ascent's date has to have begun in some time zone.
 - In plain words, "and" between two topics means that both apply, so "onsights and boulders" is the boulders that were onsighted.
 - "Since" a period includes all of it, and "before" it includes none of it.

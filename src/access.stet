@@ -70,10 +70,14 @@ pub fn climbers_of(coach: SignedIn<Text>) -> sql.Rows<Person> {
 
 // What a pyramid is built from. Only this module can make one. `limit` is the condition that the
 // climber put on their share.
-pub check View { pub readonly ascents: sql.Rows<Ascents>, pub readonly limit: Condition }
+pub check View {
+  pub readonly ascents: sql.Rows<Ascents>,
+  pub readonly limit: Condition,
+  pub readonly is_own: Bool,
+}
 
 pub fn own_view(climber: SignedIn<Text>) -> View {
-  View { ascents: Ascents.readable(climber.owner()), limit: conditions.no_limit() }
+  View { ascents: Ascents.readable(climber.owner()), limit: conditions.no_limit(), is_own: true }
 }
 
 // Fails with the same 404 whether the climber hasn't shared or doesn't exist.
@@ -91,5 +95,5 @@ pub fn shared_view(edit tx: Tx, coach: SignedIn<Text>, climber_name: Str) -> Vie
 
   // The rows test the share too, so no statement on them can reach an ascent that isn't shared.
   ascents = Ascents.whole().shared().where("climber_id = (select climber_id from {share})")
-  View { ascents: ascents.read_only(), limit: received.condition }
+  View { ascents: ascents.read_only(), limit: received.condition, is_own: false }
 }

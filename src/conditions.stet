@@ -75,7 +75,17 @@ pub fn accepted_ids(edit tx: Tx, view: View, condition: Condition) -> Set<Int> {
 const limits = db_query.Limits { max_terms: 50 }
 
 fn query_for(view: View, condition: Condition) -> db_query.Query {
-  db_query.build("ascents", condition.filter(), [], _ => describe(view), limits)
+  filter = condition.filter()
+  query = db_query.build("ascents", filter, [], _ => describe(view), limits)
+
+  // The first release's ids came from a counter, so their gaps show what a share leaves out. The
+  // library can't hide the field, since it's the table's key.
+  error.check(view.is_own or leaves_out_id(filter), "only the climber's own conditions can test id")
+  query
+}
+
+fn leaves_out_id(filter: Filter) -> Bool {
+  filter.paths() is some(paths) and not paths.any(path => path.has("id"))
 }
 
 data Accepted is Row { id: Int }
