@@ -97,7 +97,22 @@ try:
     with ThreadPoolExecutor(8) as pool:
         assert set(pool.map(lambda _: count_routes(ann, "outdoors"), range(8))) == {MAX_ASCENTS - 1000}
 
-    server.kill()
+    # While one member asks for many slow pyramids, another doesn't wait for any of them to end.
+    slow = " or ".join(f'route like "%{"壁" * 19}{n}"' for n in range(10))
+    began = time.monotonic()
+    assert count_routes(ann, slow) == 0
+    time_for_one = time.monotonic() - began
+
+    with ThreadPoolExecutor(32) as pool:
+        for _ in range(32):
+            pool.submit(count_routes, ann, slow)
+        time.sleep(0.5)
+        began = time.monotonic()
+        assert count_routes(cy, "") == 0
+        waited = time.monotonic() - began
+        server.kill()
+    assert waited < time_for_one / 2, (waited, time_for_one)
+
     server.wait()
     server = start()
     rows = ok("GET", "/climbers/ann/pyramid.csv?system=french", cy).splitlines()[1:]
