@@ -10,6 +10,7 @@ import server/http
 import server/members_sql
 import server/session
 import server/session_sql
+import server/slots
 import ./access
 import ./accounts
 import ./ascents
@@ -27,6 +28,9 @@ claim before reports.report(_, view, _) inside db.snapshot {
   any access.own_view(_) returned own { identical(own, view) }
     or any access.shared_view(_, _, _) returned given { identical(given, view) }
 }
+
+// A snapshot holds a connection for as long as its statements take, so it has to wait for a turn.
+claim before db.snapshot(_, _) inside slots.run_when_free { true }
 
 fn add_routes(edit router: http.Router<Text>) {
   charts.add_routes(edit router)

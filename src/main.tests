@@ -634,6 +634,51 @@ test "a share whose condition isn't valid is refused, and the last one stays" {
   })
 }
 
+// ## Taking turns
+
+// A simulated statement takes no time. This makes each one that reads ascents slow, whatever it is.
+fn lock_ascents(how_long: Duration) {
+  with db.Pool = db.new_pool(), db.Db = test_db.of_scene() {
+    db.transaction(tx => {
+      tx.execute("lock table ascent")
+
+      // A transaction can't sleep, but each round trip takes time.
+      until = Clock.now() + how_long
+      while Clock.now() < until { _ = tx.one<Int>("select 1") }
+    })
+  }
+}
+
+const pyramid_paths: [Str] = [
+  "/pyramid", "/pyramid.csv", "/climbers/ann/pyramid", "/climbers/ann/pyramid.csv",
+]
+
+test "however slow a member's pyramids are, they all arrive, and other members don't wait" {
+  path = each(pyramid_paths)
+  with_server(() => {
+    (ann, cy, di) = (climber("ann"), coach("cy"), coach("di"))
+    _ = share(ann, "cy")
+    (_, statuses, waited) = tasks.all(
+      () => lock_ascents(1s),
+      () => {
+        wait(100ms)
+        tasks.map_index(40, _ => cy.get("{path}?system=french").status())
+      },
+      () => {
+        wait(500ms)
+        began = Clock.now()
+
+        // This needs a connection as a pyramid does, but reads no ascents.
+        expect di.get("/climbers/ann/pyramid?system=french").status() == 404
+        Clock.now() - began
+      },
+    )
+
+    expect statuses.all(status => status == 200)
+    expect waited < 100ms
+  })
+}
+
 // ## Secrets
 
 // `two_worlds` tries each word that it has seen in each input. With all the grades of /systems,
