@@ -34,4 +34,5 @@
 - A coach can't list a climber's ascents, but can learn about the ones that count by trying conditions, such as on a crag's name.
 - A coach can log ascents and share as a climber does. Anyone may join as a coach, and a share needs no acceptance.
 - Logging in ignores the case of a name, but a share or a path has to spell it as it was registered.
+- Each copy of the server builds two of a member's pyramids at once. Their others wait, and get 429 after 20 seconds.
 - A log holds 50,000 ascents. A crag's or a route's name has up to 100 characters, and an ascent up to 10,000 falls and as many rests. A condition has up to 4,000 bytes and 50 comparisons.

@@ -679,6 +679,23 @@ test "however slow a member's pyramids are, they all arrive, and other members d
   })
 }
 
+test "a pyramid that doesn't get a turn is refused, and the turns come back" {
+  set_time_limit(120s)
+  with_server(() => {
+    ann = climber("ann")
+    (_, statuses) = tasks.all(
+      () => lock_ascents(21s),
+      () => {
+        wait(100ms)
+        tasks.map_index(3, _ => ann.get("/pyramid?system=french").status())
+      },
+    )
+
+    expect statuses.sorted() == [200, 200, 429]
+    expect pyramid_of(ann, "") == ""
+  })
+}
+
 // ## Secrets
 
 // `two_worlds` tries each word that it has seen in each input. With all the grades of /systems,

@@ -1,11 +1,14 @@
 // The routes that show a pyramid.
 import csv
+import error
 import json { Json }
 import sql { Row }
 import time { Date }
 import server/db { Tx }
 import server/http { SignedIn }
+import server/marks
 import server/sheets
+import server/slots
 import server/verbs { Verbs }
 import ./access { View }
 import ./climbs { Style }
@@ -16,10 +19,10 @@ import ./pyramid { Entry, Level }
 pub fn add_routes(edit router: http.Router<Text>) {
   // A full log takes a third of the default CPU time, which leaves too little on a slow machine.
   router.with(http.Options { cpu: 2s }, group => {
-    group.query("GET /pyramid", show_own)
-    group.query("GET /pyramid.csv", download_own)
-    group.query("GET /climbers/:name/pyramid", show_shared)
-    group.query("GET /climbers/:name/pyramid.csv", download_shared)
+    group.read("GET /pyramid", show_own)
+    group.read("GET /pyramid.csv", download_own)
+    group.read("GET /climbers/:name/pyramid", show_shared)
+    group.read("GET /climbers/:name/pyramid.csv", download_shared)
   })
 }
 
@@ -29,26 +32,32 @@ data Choices is http.Query { system: System, condition: conditions.Typed = "" }
 data Report is Json { system: System, condition: Text, routes: Int, levels: List<ReportLine> }
 data ReportLine is Json { grade: Text, routes: Int, latest: Date? }
 
-fn show_own(climber: SignedIn<Text>, edit tx: Tx, choices: Choices) -> Report {
-  report(edit tx, access.own_view(climber), choices)
+fn show_own(climber: SignedIn<Text>, choices: Choices) -> Report {
+  in_turn(climber, tx => report(edit tx, access.own_view(climber), choices))
 }
 
-fn download_own(climber: SignedIn<Text>, edit tx: Tx, choices: Choices) -> http.Response {
-  show_own(climber, edit tx, choices).to_sheet()
+fn download_own(climber: SignedIn<Text>, choices: Choices) -> http.Response {
+  show_own(climber, choices).to_sheet()
 }
 
-fn show_shared(coach: SignedIn<Text>, edit tx: Tx, name: Str, choices: Choices) -> Report {
-  view = access.shared_view(edit tx, coach, name)
-  report(edit tx, view, choices)
+fn show_shared(coach: SignedIn<Text>, name: Str, choices: Choices) -> Report {
+  in_turn(coach, tx => {
+    view = access.shared_view(edit tx, coach, name)
+    report(edit tx, view, choices)
+  })
 }
 
-fn download_shared(
-  coach: SignedIn<Text>,
-  edit tx: Tx,
-  name: Str,
-  choices: Choices,
-) -> http.Response {
-  show_shared(coach, edit tx, name, choices).to_sheet()
+fn download_shared(coach: SignedIn<Text>, name: Str, choices: Choices) -> http.Response {
+  show_shared(coach, name, choices).to_sheet()
+}
+
+// A costly condition on a full log can hold a connection until the request's time runs out. So a
+// member only builds a few pyramids at once, and their others wait without a connection.
+const max_building = 2
+
+fn in_turn(member: SignedIn<Text>, build: marks.Snapshot<Tx, Report, error.Error>) -> Report {
+  slots.run_when_free("pyramids of {member.id}", () => max_building, 20s, () => db.snapshot(build))
+    else fail error.new(429, "too many of your pyramids are being built", code: "too_many")
 }
 
 spec fn are_entries_of(entries: [Entry], rows: [Logged], accepted: Set<Int>) -> Bool {
