@@ -7,6 +7,9 @@
 - **Is a top rope without falls or rests clean?** We say yes, as the spec only rules out falls and rests. So a later lead of that route is a repeat, and `style != "top_rope"` leaves the route out.
 - **When is "last spring"?** The latest spring that has ended, by northern seasons of whole months (spring is March to May) and by the date in UTC. A climber in the south should name a month or a date.
 - **Does "routes" leave out boulders?** We say no, since the spec calls anything that's logged a route. So a share of "outdoor routes" shows outdoor boulders too, and "sport and trad" is the way to leave them out. The other answer is that it means roped climbs. "Problems" does mean boulders.
+- **Should a condition on `grade` leave out the other family altogether?** We say no. A test of `grade` is false of the other family's ascents, so its opposite is true of them. A share limited to `grade < "7a"` shows no boulders, but `not grade >= "7a"` and `grade != "7a"` show every one. The other answer would hide them, even under `grade >= "7a" or discipline = "boulder"`.
+- **Does a space at the end of a search count?** We say no, as for a name. So `route starts_with "la "` accepts Larambla, and `route like "la %"` is the way to leave it out. The other answer would change what saved shares show.
+- **Is a gym's route the same one once it's been reset?** We say yes, since a route is known only by its crag's name and its own. So two routes that were both logged as "Pink" at one gym count once, even at different grades. The other answer is to tell indoor routes apart by grade or by a date.
 
 ## Rules that must always hold
 1. A route counts once in my pyramid, at the date of my first clean ascent of it.
@@ -18,14 +21,13 @@
 7. My coach sees only what my share's condition accepts, and nothing that they're sent depends on the routes that it leaves out.
 
 ## Other rules
-- Two ascents are of one route if their crag's and route's names match, whatever their case, spacing or kind of apostrophe or double quote. A boulder and a roped climb are never one route. A condition compares those names in the same way, so `starts_with "la "` ignores its last space.
+- Two ascents are of one route if their crag's and route's names match, whatever their case, spacing or kind of apostrophe or double quote. A boulder and a roped climb are never one route. A condition compares those names in the same way.
 - Of two clean ascents of a route on one day, the first is the one that was logged first.
 - A route has the grade of its first clean ascent, even if a later ascent gives another.
 - An ascent with falls or rests is logged whatever its style, even as a redpoint.
 - A pyramid in a roped system leaves out boulders, and one in a bouldering system leaves out roped climbs.
 - A pyramid runs from the hardest grade that counts down to the easiest, and keeps the empty grades between them.
 - A grade that spans two of another system's converts to the easier.
-- A test of `grade` is false of the other family's ascents, so its opposite is true of them. A share limited to `not grade >= "7a"` shows every boulder.
 - An ascent's id is random. Those that the first release saved keep the ids that they got from one counter, so a coach's condition can't test `id`. A share's own condition can.
 - An ascent's date has to have begun in some time zone.
 - In plain words, "and" between two topics means that both apply, so "onsights and boulders" is the boulders that were onsighted.
