@@ -634,6 +634,129 @@ test "a share whose condition isn't valid is refused, and the last one stays" {
   })
 }
 
+// ## Accents, dashes and invisible characters
+
+fn berlin_at(crag: Str, date: Str = "2026-06-01") -> Climb {
+  Climb { crag, route: "Berlin", grade: "7a", date }
+}
+
+test "a route counts once with or without its accents, and its names are shown as typed" {
+  with_server(() => {
+    ann = climber("ann")
+    _ = log(ann, berlin_at("Céüse", "2025-06-01"))
+    _ = log(ann, berlin_at("Ceuse", "2026-06-01"))
+    expect rows_of(ann.get("/pyramid?system=french")) == ["7a|1|2025-06-01"]
+    expect pyramid_of(ann, "since 2026") == ""
+    for condition in [`crag = "ceuse"`, `crag contains "ÉU"`, `crag like "c_us_"`] {
+      expect pyramid_of(ann, condition) == "7a:1"
+    }
+
+    listed = ann.get("/ascents")
+    expect listed.text_at("items.0.crag") == "Ceuse" and listed.text_at("items.1.crag") == "Céüse"
+  })
+}
+
+// Two names, and how many crags they name.
+const pairs_of_crags: [(Str, Str, Int)] = [
+  ("Saint-Léger", "Saint\u{2013}Leger", 1),
+  ("Siurana", "Siurana\u{200b}", 1),
+  ("Siurana", "Siu\u{ad}rana", 1),
+  ("Saint-Léger", "Saint Léger", 2),
+  ("Flø", "Flo", 2),
+  ("Май", "Маи", 2),
+  ("が", "か", 2),
+]
+
+test "a long dash or an invisible character doesn't make another route, but another letter does" {
+  (one, other, crags) = each(pairs_of_crags)
+  with_server(() => {
+    ann = climber("ann")
+    for crag in [one, other] { _ = log(ann, berlin_at(crag)) }
+    expect pyramid_of(ann, "") == "7a:{crags}"
+    expect pyramid_of(ann, "crag = '{other}'") == "7a:1"
+    expect pyramid_of(ann, "crag != '{other}'") == if crags == 1 { "" } else { "7a:1" }
+  })
+}
+
+test "a name that has only invisible characters and spaces is refused, as an empty one is" {
+  with_server(() => {
+    ann = climber("ann")
+    for name in ["\u{200b}", " \u{ad}\u{a0}\u{200e} "] {
+      for (climb, empty) in [
+        (Climb { route: name }, Climb { route: "" }),
+        (berlin_at(name), berlin_at("")),
+      ] {
+        refusal = send(ann, climb)
+        expect refusal.status() == 400 and refusal.body == send(ann, empty).body
+      }
+    }
+  })
+}
+
+// The keys were worked out by another program.
+const rows_with_and_without_accents: [Sql] = [
+  old_member,
+  """
+    insert into ascent (climber_id, crag, crag_folded, route, route_folded, route_key,
+      discipline, outdoors, system, grade, style, falls, rests, date)
+    values
+      ('old', 'Céüse', 'céüse', 'Berlin', 'berlin',
+        'c411b832509b862975506781e57d7bfeb97e45d263a4c0a3b561bb03f403760f',
+        'sport', true, 'french', '7a', 'redpoint', 0, 0, '2025-06-01'),
+      ('old', 'Ceuse', 'ceuse', 'Berlin', 'berlin',
+        '7340cb8449c2727f633217716412ff665b7474e278167118da0f07c48d0fbeea',
+        'sport', true, 'french', '7a+', 'redpoint', 0, 0, '2026-06-01')
+    """,
+]
+
+test "ascents that were saved with and without accents are of one route, and so is a new one" {
+  with_old_ascents(rows_with_and_without_accents, ann => {
+    expect rows_of(ann.get("/pyramid?system=french")) == ["7a|1|2025-06-01"]
+    _ = log(ann, berlin_at("CEÜSE", "2026-07-01"))
+    expect rows_of(ann.get("/pyramid?system=french")) == ["7a|1|2025-06-01"]
+    expect ann.get("/ascents").text_at("items.2.crag") == "Céüse"
+    expect ann.delete("/ascents/1").status() == 204
+    expect rows_of(ann.get("/pyramid?system=french")) == ["7a+|1|2026-06-01"]
+  })
+}
+
+fn share_only(client: TestClient, condition: Str) -> Reply {
+  client.post("/shares", json.object().put("coach", "cy").put("condition", condition).finish())
+}
+
+// Gives cy a share as an earlier release saved it, without today's checks.
+fn share_as_before(client: TestClient, formula: Str) {
+  expect share(client, "cy") == 204
+  with db.Pool = db.new_pool(), db.Db = test_db.of_scene() {
+    _ = db.execute("update share set condition = {formula}")
+  }
+}
+
+fn seen_by(client: TestClient, condition: Str = "") -> Text {
+  drawn(client.get("/climbers/ann/pyramid{query(condition)}"))
+}
+
+test "a share that leaves out a crag leaves it out however it's accented" {
+  with_server(() => {
+    (ann, cy) = (climber("ann"), coach("cy"))
+    _ = log(ann, Climb { crag: "Céüse", route: "Berlin", grade: "8a" })
+    _ = log(ann, Climb { crag: "Siurana", route: "A", grade: "6a" })
+    expect share_only(ann, `crag != "Ceuse"`).status() == 204
+    expect seen_by(cy) == "6a:1"
+  })
+}
+
+test "a saved share leaves out a saved ascent, however either is accented" {
+  with_old_ascents(first_release_rows, ann => {
+    cy = coach("cy")
+    _ = log(ann, Climb { crag: "Siurana", route: "A", grade: "6a" })
+    for formula in [`crag != "Ceuse"`, `crag != "Céüse"`] {
+      share_as_before(ann, formula)
+      expect seen_by(cy) == "6a:1"
+    }
+  })
+}
+
 // ## Taking turns
 
 // A simulated statement takes no time. This makes each one that reads ascents slow, whatever it is.
