@@ -1,3 +1,5 @@
+import random { Rng }
+
 test "case, spacing and the kind of apostrophe don't make another route" {
   key = route_key(:roped, "Céüse", "L'Ami de Tout le Monde")
   expect route_key(:roped, " CÉÜSE", "l’ami  de\u{a0}tout le monde ") == key
@@ -17,6 +19,87 @@ test "two names are of one route just if their marks are of one kind, wherever t
     (name, retyped) = (pattern.replace("_", one), pattern.replace("_", other))
     expect (route_key(:roped, "A", name) == route_key(:roped, "A", retyped)) == is_one_kind
     expect (route_key(:roped, name, "A") == route_key(:roped, retyped, "A")) == is_one_kind
+  }
+}
+
+// Each row has ways to type one character, and no two rows are the same character.
+const characters: [[Str]] = [
+  ["e", "E", "é", "È", "e\u{301}", "ệ", "E\u{302}\u{323}", "e\u{1dc4}"],
+  ["a", "å", "\u{212b}", "A\u{30a}", "ą"],
+  ["c", "ç", "Č"],
+  ["n", "ñ", "n\u{308}"],
+  ["s", "š", "Ș"],
+  ["u", "ü", "Ǖ", "ư"],
+  ["i", "İ", "ï"],
+  ["ı"],
+  ["o", "ö", "ő"],
+  ["ø", "Ø", "ǿ"],
+  ["l", "ľ"],
+  ["ł", "Ł"],
+  ["d", "ď"],
+  ["đ"],
+  ["и", "И"],
+  ["й", "Й", "и\u{306}"],
+  ["α"],
+  ["ά", "Ά", "α\u{301}"],
+  ["か"],
+  ["が", "か\u{3099}"],
+  ["क"],
+  ["कु"],
+  ["한", "\u{1112}\u{1161}\u{11ab}"],
+  ["="],
+  ["≠", "=\u{338}"],
+  ["ー"],
+  ["-", "\u{2010}", "\u{2011}", "\u{2013}", "\u{2014}", "\u{2043}", "\u{2212}", "\u{ff0d}"],
+  [" ", "  ", "\u{a0}", " \t"],
+]
+
+const invisibles: [Char] = [
+  '\u{200b}', '\u{ad}', '\u{200e}', '\u{202e}', '\u{2066}', '\u{200d}', '\u{feff}', '\u{fe0f}',
+  '\u{34f}', '\u{3164}', '\u{e0041}', '\u{8}', '\u{7f}', '\u{9d}',
+]
+
+// An invisible character may go anywhere, even between a letter and its mark.
+fn typed_any_way(edit rng: Rng, spellings: [Str]) -> Text {
+  var typed = ""
+  for char in "{spellings[rng.below(spellings.size)]}".chars {
+    if rng.below(4) == 0 { typed.push_char(invisibles[rng.below(invisibles.size)]) }
+    typed.push_char(char)
+  }
+
+  typed
+}
+
+test "two names are of one route just if they have the same characters, however typed" (seed: u32) {
+  var rng = random.new(seed)
+  for at, one in characters {
+    for other_at, other in characters {
+      around = characters[rng.below(characters.size)]
+      names = [one, other].map(middle => {
+        [["x"], around, middle, ["x"]].map(row => typed_any_way(edit rng, row)).join("")
+      })
+
+      expect (folded(names[0]) == folded(names[1])) == (at == other_at)
+    }
+  }
+}
+
+fn chars_with(property: Str) -> List<Char> {
+  ranges = unicode.property_ranges(property) else panic("Unicode has that property")
+  var chars = List<Char>()
+  for range in ranges.chunks(2) {
+    for code in range[0]..=range[1] {
+      chars.push(Char.of(u32(code)) else panic("it's a character"))
+    }
+  }
+
+  chars
+}
+
+test "each of Unicode's dashes is a hyphen, and each of its invisible characters is nothing" {
+  for dash in chars_with("Dash") { expect folded("a{dash}b") == "a-b" }
+  for char in chars_with("Default_Ignorable_Code_Point") {
+    expect folded("{char} a{char}b {char} c {char}") == "ab c"
   }
 }
 

@@ -56,15 +56,18 @@ fn rank_in(system: Str, climb: Climb) -> Int? {
 
 // Each row has the ways to type one name or part of one, with its plainest first.
 const crags: [[Str]] = [
-  ["siurana", "Siurana", " SIURANA "],
-  ["céüse", "CÉÜSE", "Ce\u{301}u\u{308}se"],
-  ["ceuse", "Ceuse"],
+  ["siurana", "Siurana", " SIURANA ", "Siu\u{ad}rana \u{200b}"],
+  ["ceuse", "Ceuse", "céüse", "CÉÜSE", "Ce\u{301}u\u{308}se"],
+  ["saint-leger", "Saint-Léger", "Saint\u{2013}Leger"],
+  ["saint leger", "Saint Léger"],
 ]
 
 const routes: [[Str]] = [
   ["l'ami", "L’Ami", "L'AMI", "L‘Ami", "L´ami"],
-  ["la rambla", "La  Rambla", "la\u{a0}rambla"],
-  ["larambla", "LaRambla"],
+  ["la rambla", "La  Rambla", "la\u{a0}rambla", "Là \u{200e} Rambla"],
+  ["larambla", "LaRambla", "La\u{200b}Rambla"],
+  ["май", "Май", "Маи\u{306}"],
+  ["маи", "Маи"],
   ["grosse wand", "Große Wand", "GROSSE\tWAND"],
   ["100% \"pur\"", "100% \"Pur\"", "100% “Pur”"],
   ["siurana", "Siurana"],
@@ -73,7 +76,9 @@ const routes: [[Str]] = [
 const parts: [[Str]] = [
   ["la", "LA"],
   ["l'a", "L’A", "lʼa"],
-  ["cé", "CÉ"],
+  ["ce", "cé", "CÉ", "Ç\u{200b}e"],
+  ["t-l", "t\u{2014}l"],
+  ["и", "И"],
   ["ss", "ß"],
   ["a r", "A  R"],
   ["%"],
