@@ -19,9 +19,13 @@
 5. My pyramid never counts an ascent that my condition rejects.
 6. Nobody sees my pyramid unless I'm sharing it with them now, and nobody else's ascents are in it.
 7. My coach sees only what my share's condition accepts, and nothing that they're sent depends on the routes that it leaves out.
+8. A route counts once, in whichever of the ways below I typed its names, and whichever release saved each ascent.
+9. A condition treats two names as the same just when my pyramid does.
 
 ## Other rules
-- Two ascents are of one route if their crag's and route's names match, whatever their case, spacing or kind of apostrophe or double quote. A boulder and a roped climb are never one route. A condition compares those names in the same way.
+- Two ascents are of one route if their crag's and route's names match, whatever their case, spacing, accents on Latin letters, invisible characters, or kind of apostrophe, double quote or dash. Names are shown as they were typed. A boulder and a roped climb are never one route.
+- A letter such as ø or ł is its own, marks in other scripts count, and a hyphen isn't a space. A minus sign is a dash, but the Japanese ー isn't.
+- The invisible characters are those that Unicode calls default ignorable, such as a zero-width space, a soft hyphen, a direction mark or an emoji's joiner, and control characters other than spaces. A new name that has only those and spaces is refused, and so is one with a NUL.
 - Of two clean ascents of a route on one day, the first is the one that was logged first.
 - A route has the grade of its first clean ascent, even if a later ascent gives another.
 - An ascent with falls or rests is logged whatever its style, even as a redpoint.

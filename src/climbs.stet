@@ -30,25 +30,50 @@ pub fn route_key(family: Family, crag: Str, route: Str) -> Text {
 
 // Returns the form in which names of crags and routes are compared.
 pub fn folded(name: Str) -> Text {
-  var spaced = ""
-  for char in name.chars {
-    spaced.push_char(if char.is_space() { ' ' } else { char })
+  // SQL can't fold case as this does. So that comes first, and a migration can do the rest to the
+  // saved names.
+  var visible = ""
+  for char in unicode.name_key(name).chars {
+    if not is_invisible(char) { visible.push_char(plainest(char)) }
   }
 
-  // This comes last, so that a migration can do the same to the saved names.
-  var plain = ""
-  for char in unicode.name_key(spaced.words().list().join(" ")).chars {
-    plain.push_char(straightened(char))
-  }
-
-  plain
+  without_latin_accents(visible.words().list().join(" "))
 }
 
-// Phones and word processors type curly quotes, and some keyboards have only an accent.
-fn straightened(char: Char) -> Char {
+// A NUL stays, so that a condition which has one is refused.
+fn is_invisible(char: Char) -> Bool {
+  is_control = unicode.category(char) is :control and not char.is_space() and char != '\u{0}'
+  is_control or unicode.is_default_ignorable(char)
+}
+
+fn plainest(char: Char) -> Char {
   match char {
+    // Phones and word processors type curly quotes, and some keyboards have only an accent.
     '‘' | '’' | '‚' | '‛' | 'ʼ' | 'ʻ' | '´' | '`' | '′' | '＇' => '\''
     '“' | '”' | '„' | '\u{201f}' | '\u{2033}' | '\u{ff02}' => '"'
+
+    // Unicode doesn't class the hyphen bullet, the swung dash or the minus signs as dash
+    // punctuation.
+    '\u{2043}' | '\u{2053}' | '\u{207b}' | '\u{208b}' | '\u{2212}' => '-'
+    _ if unicode.category(char) is :dash_punctuation => '-'
+    _ if char.is_space() => ' '
     else => char
   }
+}
+
+fn without_latin_accents(name: Str) -> Text {
+  var bare = "", follows_latin = false
+  for char in unicode.nfd(name).chars {
+    if follows_latin and is_accent(char) { continue }
+    bare.push_char(char)
+    follows_latin = unicode.script(char) is :latin
+  }
+
+  // Other scripts' letters get their marks back, so a search for и doesn't find й.
+  unicode.nfc(bare)
+}
+
+// These are Unicode's blocks of combining marks for letters.
+fn is_accent(char: Char) -> Bool {
+  Int(char) is 0x300..=0x36f | 0x1ab0..=0x1aff | 0x1dc0..=0x1dff | 0xfe20..=0xfe2f
 }

@@ -109,8 +109,10 @@ test "each of Unicode's dashes is a hyphen, and each of its invisible characters
 
 test folded {
   " La\t Rambla\u{3000}"      => "la rambla"
-  "CÉÜSE"                     => "céüse"
-  "Ce\u{301}u\u{308}se"       => "céüse"
+  "CÉÜSE"                     => "ceuse"
+  "Ce\u{301}u\u{308}se"       => "ceuse"
+  "Saint\u{2013}Lé\u{ad}ger"  => "saint-leger"
+  "Flø Маи\u{306}"            => "flø май"
   "L’Ami"                     => "l'ami"
   "Große Wand"                => "grosse wand"
   "ΟΔΟΣ οδος"                 => "οδοσ οδοσ"
@@ -127,7 +129,7 @@ test "each Latin, Greek and Cyrillic letter and each common sign folds as it was
   }
 
   expect codec.hex(sha256.sha256(folded(name)))
-    == "7b90f2aa7d4ae423c72bdaac1c4f3e44901bd2429ca9ead49766dd04c8a541d5"
+    == "8545f50cf6f98ebd1ca75f33f149a333d672d8ef2f2f2a1639c7eed15020c7f4"
 }
 
 test "a route has the key that its ascents were saved with" {
@@ -136,7 +138,7 @@ test "a route has the key that its ascents were saved with" {
   expect route_key(:boulder, "Siurana", "La Rambla")
     == "cbd712a36077e6dde85d341050a1532f3cc41e022ba8bf89865f05ac8805df94"
   expect route_key(:roped, "Céüse", "L’Ami de Tout le Monde")
-    == "fdfa24efa5f76b28ffd5fbbccb410907bf26c290b792f41ac844fc47b79f0005"
+    == "1edfa6e1de8af54839556dc6dc6e87ab8f350d96d16273acc1b2b80b6acae802"
 
   // The key hashes JSON, so it also depends on which characters that escapes.
   expect route_key(:roped, "小川山", `ΟΔΟΣ "A\B" <1/2> & 🧗`)

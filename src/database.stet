@@ -82,8 +82,8 @@ pub Migrations is db.Schema {
       "drop_ascent_id_counter",
       "alter table ascent alter column id drop default; drop sequence ascent_id_seq",
     ),
-    // This does what `climbs.straightened` and `climbs.route_key` do. An older build would save
-    // a repeat under its old key.
+    // This does what `climbs.folded` does to quotes, and what `climbs.route_key` does. An older
+    // build would save a repeat under its old key.
     db.step(
       "straighten_quotes_in_names",
       """
@@ -99,6 +99,46 @@ pub Migrations is db.Schema {
             array_to_json(array[plain.family, plain.crag, plain.route])::text, 'UTF8')), 'hex')
         from plain
         where plain.id = ascent.id and (plain.crag, plain.route) <> (crag_folded, route_folded)
+        """,
+    ).block_rollback(),
+    // This does the same for invisible characters, dashes and accents. A name in printable ASCII
+    // has none.
+    db.step(
+      "drop_accents_from_names",
+      """
+        with classes (invisible, dash, latin, accent) as (
+          values (
+            '[\\u0001-\\u001f\\u007f-\\u009f\\u00ad\\u034f\\u061c\\u115f\\u1160\\u17b4\\u17b5'
+              || '\\u180b-\\u180f\\u200b-\\u200f\\u202a-\\u202e\\u2060-\\u206f\\u3164\\ufe00-\\ufe0f'
+              || '\\ufeff\\uffa0\\ufff0-\\ufff8\\U0001bca0-\\U0001bca3\\U0001d173-\\U0001d17a'
+              || '\\U000e0000-\\U000e0fff]',
+            '[\\u058a\\u05be\\u1400\\u1806\\u2010-\\u2015\\u2043\\u2053\\u207b\\u208b\\u2212\\u2e17'
+              || '\\u2e1a\\u2e3a\\u2e3b\\u2e40\\u2e5d\\u301c\\u3030\\u30a0\\ufe31\\ufe32\\ufe58\\ufe63'
+              || '\\uff0d\\U00010d6e\\U00010ead]',
+            '[a-z\\u00aa\\u00ba\\u00df-\\u00f6\\u00f8-\\u02b8\\u02e0-\\u02e4\\u1d00-\\u1d25'
+              || '\\u1d2c-\\u1d5c\\u1d62-\\u1d65\\u1d6b-\\u1d77\\u1d79-\\u1dbe\\u1e00-\\u1eff\\u2071'
+              || '\\u207f\\u2090-\\u209c\\u214e\\u2160-\\u2188\\u2c60-\\u2c7f\\ua722-\\ua787'
+              || '\\ua78b-\\ua7dc\\ua7f1-\\ua7ff\\uab30-\\uab5a\\uab5c-\\uab64\\uab66-\\uab69'
+              || '\\uff41-\\uff5a\\U00010780-\\U00010785\\U00010787-\\U000107b0\\U000107b2-\\U000107ba'
+              || '\\U0001df00-\\U0001df1e\\U0001df25-\\U0001df2a]',
+            '[\\u0300-\\u036f\\u1ab0-\\u1aff\\u1dc0-\\u1dff\\ufe20-\\ufe2f]')),
+        plain as materialized (
+          select id, case discipline when 'boulder' then 'boulder' else 'roped' end as family,
+            array(
+              select normalize(bare, nfc)
+              from unnest(array[crag_folded, route_folded]) with ordinality saved (name, place),
+                regexp_replace(name, invisible, '', 'g') visible,
+                regexp_replace(visible, dash, '-', 'g') hyphenated,
+                btrim(regexp_replace(hyphenated, ' +', ' ', 'g')) spaced,
+                regexp_replace(normalize(spaced, nfd), '(' || latin || ')' || accent || '+', '\\1', 'g') bare
+              order by place) as names
+          from ascent, classes
+          where crag_folded || route_folded ~ '[^ -~]')
+        update ascent set crag_folded = names[1], route_folded = names[2],
+          route_key = encode(sha256(convert_to(
+            array_to_json(array[family] || names)::text, 'UTF8')), 'hex')
+        from plain
+        where plain.id = ascent.id and names <> array[crag_folded, route_folded]
         """,
     ).block_rollback(),
   ]

@@ -1,16 +1,22 @@
 // These tests run the real server beside an empty database, on a simulated network and clock. The
 // clock starts on 2027-03-01.
+import codec
 import csv
 import json { Json }
 import keys { FakeKeys }
 import random
+import sha256
 import sql
 import tasks
+import unicode
 import server/access_test { Customer }
 import server/db { Schema }
-import server/scenarios { Reply, TestClient, anonymous, as_user, move_clock, wait }
+import server/scenarios {
+  Reply, TestClient, anonymous, as_user, becomes_true, move_clock, start, wait,
+}
 import server/test_db
 import server/two_worlds
+import ./climbs
 import ./model { Climb }
 
 with scenarios
@@ -718,6 +724,88 @@ test "ascents that were saved with and without accents are of one route, and so 
     expect ann.delete("/ascents/1").status() == 204
     expect rows_of(ann.get("/pyramid?system=french")) == ["7a+|1|2026-06-01"]
   })
+}
+
+// The release before accents were dropped had these steps, and folded names like this. Never
+// update them to suit a change.
+const steps_with_accents = 11
+
+fn folded_with_accents(name: Str) -> Text {
+  spaced = name.char_list().map(char => if char.is_space() { " " } else { "{char}" }).join("")
+  var key = unicode.name_key(spaced.words().list().join(" "))
+  for (curly, straight) in [("‘’‚‛ʼʻ´`′＇", "'"), ("“”„\u{201f}\u{2033}\u{ff02}", `"`)] {
+    for mark in curly.chars { key = key.replace("{mark}", straight) }
+  }
+
+  key
+}
+
+// Has each character as a letter under an accent, as a mark on a letter, and as a word. The planes
+// that it leaves out have only ideographs and private characters.
+fn names_with_every_character() -> List<Text> {
+  var names: List<Text> = [
+    "\u{200b}",
+    "\u{200b} a \u{ad}",
+    "e\u{200b}\u{301}",
+    "и\u{200b}\u{306}",
+    "ệ\u{302}",
+    `"é\"`,
+  ]
+  for (first, last) in [(1, 0x1ffff), (0xe0000, 0xe1000)] {
+    for start in first..=last by 128 {
+      var name = ""
+      for code in start..start + 128 {
+        char = Char.of(u32(code)) else continue
+        name.add("{char}\u{301} a{char} {char} ")
+      }
+
+      names.push(name)
+    }
+  }
+
+  names
+}
+
+test "whatever characters a saved ascent's names have, it ends up as a new one is saved" {
+  set_time_limit(120s)
+  steps = database.Migrations.steps[..steps_with_accents]
+  test_db.run(main, steps, autostart: false, inserts: [old_member], () => {
+    names = names_with_every_character()
+    with db.Pool = db.new_pool(), db.Db = test_db.of_scene() {
+      for at, name in names {
+        // Each is a crag's or a route's, of a boulder or a roped climb.
+        (crag, route) = if at % 2 == 0 { (name[..], "a") } else { ("a", name[..]) }
+        (crag_folded, route_folded) = (folded_with_accents(crag), folded_with_accents(route))
+        discipline = climbs.Discipline.all[at % 3]
+        key = json.encode<List<Text>>([discipline.family.name, crag_folded, route_folded])
+        _ = db.execute("""
+          insert into ascent (id, climber_id, crag, crag_folded, route, route_folded, route_key,
+            discipline, outdoors, system, grade, style, falls, rests, date, place_in_day)
+          values ({at}, 'old', {crag}, {crag_folded}, {route}, {route_folded},
+            {codec.hex(sha256.sha256(key))}, {discipline}, true, '', '', '', 0, 0, '2025-06-01', {at})
+          """)
+      }
+
+      start([])
+      expect becomes_true(1m, () => anonymous().get("/healthz").end is :status(200))
+      migrated = db.all<SavedNames>("select * from ascent")
+      expect migrated.size == names.size
+      for row in migrated {
+        expect row.crag_folded == climbs.folded(row.crag)
+        expect row.route_folded == climbs.folded(row.route)
+        expect row.route_key == climbs.route_key(row.discipline.family, row.crag, row.route)
+      }
+    }
+  })
+}
+
+data SavedNames is sql.Row {
+  crag: Text,
+  crag_folded: Text,
+  route: Text,
+  route_folded: Text,
+  route_key: Text,
+  discipline: climbs.Discipline,
 }
 
 fn share_only(client: TestClient, condition: Str) -> Reply {
