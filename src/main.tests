@@ -845,6 +845,60 @@ test "a saved share leaves out a saved ascent, however either is accented" {
   })
 }
 
+// ## The limit on like
+
+const two_likes = `route like "la %" or route like "el %"`
+const three_likes = `route like "la %" or route like "el %" or route like "le %"`
+
+fn climber_with_articles(name: Str) -> TestClient {
+  client = climber(name)
+  for route in ["La Rambla", "El Puente", "Le Toit"] {
+    _ = log(client, Climb { route, grade: "7a" })
+  }
+
+  client
+}
+
+// Returns the replies from each route that takes a condition.
+fn replies_to(condition: Str, ann: TestClient, cy: TestClient) -> List<Reply> {
+  var replies = List<Reply>()
+  for path in pyramid_paths {
+    client = if path.starts_with("/climbers") { cy } else { ann }
+    replies.push(client.get("{path}{query(condition)}"))
+  }
+
+  replies + [share_only(ann, condition)]
+}
+
+test "a condition may use like twice, and a third is refused wherever it's sent" {
+  with_server(() => {
+    (ann, cy) = (climber_with_articles("ann"), coach("cy"))
+    expect pyramid_of(ann, two_likes) == "7a:2"
+    expect pyramid_of(ann, `route != "like like like"`) == "7a:3"
+    expect share_only(ann, two_likes).status() == 204
+    for condition in [three_likes, "{two_likes} and not route like 'x%'"] {
+      for reply in replies_to(condition, ann, cy) {
+        expect reply.status() == 400
+        expect reply.text_at("error") == "a condition may use like at most 2 times"
+      }
+    }
+
+    expect cy.get("/climbers").text_at("items.0.condition") == two_likes
+    expect seen_by(cy) == "7a:2"
+  })
+}
+
+test "a share's likes don't count against its coach, and a saved share may have more" {
+  with_server(() => {
+    (ann, cy) = (climber_with_articles("ann"), coach("cy"))
+    expect share_only(ann, two_likes).status() == 204
+    expect seen_by(cy, `route like "%a" or route like "%t"`) == "7a:1"
+    share_as_before(ann, three_likes)
+    expect seen_by(cy) == "7a:3"
+    expect seen_by(cy, `route like "%a" or route like "%t"`) == "7a:2"
+  })
+}
+
 // ## Taking turns
 
 // A simulated statement takes no time. This makes each one that reads ascents slow, whatever it is.
