@@ -899,6 +899,50 @@ test "a share's likes don't count against its coach, and a saved share may have 
   })
 }
 
+const tests_with_like: [Str] = [
+  `route like "a%"`,
+  `crag not like "_"`,
+  `"La Rambla" like route`,
+  `route like crag`,
+  `style like "%point"`,
+  `"a" like "a"`,
+]
+
+const tests_without_like: [Str] = [
+  `route contains " like "`,
+  `crag starts_with "%"`,
+  `route in ("like", "like")`,
+  "outdoors",
+  "true",
+]
+
+// Joins the parts in any order, by any mix of and, or and not.
+fn joined_any_way(edit rng: random.Rng, take parts: List<Text>) -> Text {
+  while parts.size > 1 {
+    (one, other) = (parts.remove(rng.below(parts.size)), parts.remove(rng.below(parts.size)))
+    parts.push("{["", "not "][rng.below(2)]}({one} {["and", "or"][rng.below(2)]} {other})")
+  }
+
+  parts[0]
+}
+
+test "a condition is refused just if it has over two likes, wherever they are" (seed: u32) {
+  with_server(() => {
+    var rng = random.new(seed)
+    (ann, cy) = (climber_with_articles("ann"), coach("cy"))
+    _ = share(ann, "cy")
+    for likes in 0..=4 {
+      parts = List.filled_by(likes + 3, at => {
+        choices = if at < likes { tests_with_like } else { tests_without_like }
+        "{choices[rng.below(choices.size)]}"
+      })
+
+      statuses = replies_to(joined_any_way(edit rng, parts), ann, cy).map(reply => reply.status())
+      expect statuses == if likes <= 2 { [200, 200, 200, 200, 204] } else { [400; 5] }
+    }
+  })
+}
+
 // ## Taking turns
 
 // A simulated statement takes no time. This makes each one that reads ascents slow, whatever it is.
