@@ -42,3 +42,4 @@
 - Logging in ignores the case of a name, but a share or a path has to spell it as it was registered.
 - Each copy of the server builds two of a member's pyramids at once. Their others wait, and get 429 after 20 seconds.
 - A log holds 50,000 ascents. A crag's or a route's name has up to 100 characters, and an ascent up to 10,000 falls and as many rests. A condition has up to 4,000 bytes and 50 comparisons.
+- `not like` counts toward the limit on `like`. A share that was saved beyond a condition's limits goes on working, but can't be given again.

@@ -74,14 +74,31 @@ pub fn accepted_ids(edit tx: Tx, view: View, condition: Condition) -> Set<Int> {
 // On a full log, the library's default of 500 comparisons can hold a connection for 15 seconds.
 const limits = db_query.Limits { max_terms: 50 }
 
+// One `like` can cost as much as many other comparisons. Neither limit counts a view's own
+// condition, which was checked by the limits of the day on which it was shared.
+const max_likes = 2
+
 fn query_for(view: View, condition: Condition) -> db_query.Query {
   filter = condition.filter()
+  error.check(
+    count_likes(filter) <= max_likes,
+    "a condition may use like at most {max_likes} times",
+  )
   query = db_query.build("ascents", filter, [], _ => describe(view), limits)
 
   // The first release's ids came from a counter, so their gaps show what a share leaves out. The
   // library can't hide the field, since it's the table's key.
   error.check(view.is_own or leaves_out_id(filter), "only the climber's own conditions can test id")
   query
+}
+
+fn count_likes(filter: Filter) -> Int {
+  match filter {
+    :all_of(parts) | :any_of(parts) | :none_of(parts) => parts.sum(part => count_likes(part))
+    :exists(_, part) => count_likes(part)
+    :compare(_, :like, _) => 1
+    :compare(_, _, _) | :one_of(_, _) | :is_null(_) => 0
+  }
 }
 
 fn leaves_out_id(filter: Filter) -> Bool {

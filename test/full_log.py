@@ -98,7 +98,7 @@ try:
         assert set(pool.map(lambda _: count_routes(ann, "outdoors"), range(8))) == {MAX_ASCENTS - 1000}
 
     # While one member asks for many slow pyramids, another doesn't wait for any of them to end.
-    slow = " or ".join(f'route like "%{"壁" * 19}{n}"' for n in range(10))
+    slow = " or ".join(f'route contains "{n}{"壁" * 19}"' for n in range(15))
     began = time.monotonic()
     assert count_routes(ann, slow) == 0
     time_for_one = time.monotonic() - began
