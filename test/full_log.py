@@ -1,82 +1,14 @@
 #!/usr/bin/env python3
 """Runs the built server on the largest log and the largest conditions, and across a restart."""
-import json
-import os
-import subprocess
 import time
-import urllib.error
-import urllib.parse
-import urllib.request
 from concurrent.futures import ThreadPoolExecutor
 
-MAX_ASCENTS = 50_000
-MAX_COMPARISONS = 50
-
-
-def call(method, path, token=None, body=None):
-    request = urllib.request.Request(os.environ["URL"] + path, method=method)
-    if token:
-        request.add_header("authorization", f"Bearer {token}")
-    if body is not None:
-        request.add_header("content-type", "application/json")
-        request.data = json.dumps(body).encode()
-    try:
-        with urllib.request.urlopen(request, timeout=60) as reply:
-            return reply.status, reply.read().decode()
-    except urllib.error.HTTPError as refusal:
-        return refusal.code, refusal.read().decode()
-
-
-def ok(method, path, token=None, body=None):
-    status, text = call(method, path, token, body)
-    assert status < 300, (path[:100], status, text)
-    return text
-
-
-def start():
-    server = subprocess.Popen([os.environ["PROGRAM"]])
-    for _ in range(600):
-        try:
-            ok("GET", "/healthz")
-            return server
-        except (OSError, AssertionError):
-            time.sleep(0.1)
-    server.kill()
-    raise SystemExit("the server didn't start")
-
-
-def join(name, role):
-    account = {"name": name, "password": f"{name} holds on", "role": role}
-    return json.loads(ok("POST", "/join", body=account))["token"]
-
-
-def count_routes(token, condition, path="/pyramid"):
-    query = urllib.parse.urlencode({"system": "yds", "condition": condition})
-    began = time.monotonic()
-    routes = json.loads(ok("GET", f"{path}?{query}", token))["routes"]
-    print(f"{time.monotonic() - began:.2f} s for {condition[:40]!r}")
-    return routes
-
-
-# Copies the one ascent until the log is full, each time as another route. All but the first 1,000
-# copies are outdoors.
-FILL_LOG = f"""
-    insert into ascent (id, climber_id, crag, crag_folded, route, route_folded, route_key,
-      discipline, outdoors, system, grade, style, falls, rests, date, place_in_day)
-    select id + n, climber_id, crag, crag_folded, route, route_folded, encode(sha256(int4send(n)), 'hex'),
-      discipline, n > 1000, system, (1 + n % 39)::text, style, falls, rests, date - n % 3650, n + 1
-    from ascent, generate_series(1, {MAX_ASCENTS - 1}) n
-"""
+from running import MAX_ASCENTS, MAX_COMPARISONS, call, count_routes, fill_log, join, ok, start
 
 server = start()
 try:
     ann, cy = join("ann", "climber"), join("cy", "coach")
-    ascent = {
-        "crag": "岩" * 100, "route": "壁" * 100, "discipline": "sport", "outdoors": True,
-        "system": "ewbank", "grade": "18", "style": "flash", "date": "2024-06-01",
-    }
-    ok("POST", "/ascents", ann, ascent)
-    subprocess.run(["psql", "-q", os.environ["DATABASE_URL"], "-c", FILL_LOG], check=True)
+    ascent = fill_log(ann, "岩" * 100, "壁" * 100)
     assert call("POST", "/ascents", ann, ascent)[0] == 409
 
     assert count_routes(ann, "") == MAX_ASCENTS
