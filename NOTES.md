@@ -1,6 +1,8 @@
 # Notes
 
 ## Open questions about the spec
+- **May a long text be on the left of `like`?** We say no, if it's longer than a name can be. In `"some text" like route` each route's name is the pattern, and on a full log one such test of a 4,000-byte text runs out of a request's usual 30 seconds. The other answer drops this limit, and needs pyramids to be allowed longer still.
+- **Should there be a limit on `contains` too?** We say no, and allow a pyramid three minutes instead. A share and its coach can each have 50 searches, which take about 80 seconds on a full log of names that were made to be slow. A limit would shorten the time for which one request can hold a connection, but would refuse conditions that work today.
 - **Does a repeat count when the condition rejects the first clean ascent?** We say no. The first clean ascent is found in the whole log, and the condition is then asked about that one. So a route sent in 2024 and repeated in 2026 isn't in "since 2026". Any other answer would count it at a date that isn't its first.
 - **What is a band?** We take it to be one row of the conversion chart: a narrow run of difficulty that has at least one grade of each system, and just one of the coarsest. A round trip can't always return the very same grade, since the systems have different numbers of grades.
 - **Whose filter applies when a coach looks?** Both. A climber may put a condition on a share, and the coach's own condition can only narrow that. A share with no condition covers all of the climber's sends.
@@ -21,6 +23,7 @@
 7. My coach sees only what my share's condition accepts, and nothing that they're sent depends on the routes that it leaves out.
 8. A route counts once, in whichever of the ways below I typed its names, and whichever release saved each ascent.
 9. A condition treats two names as the same just when my pyramid does.
+10. No condition within the limits times out on a full log, on a server that's otherwise idle.
 
 ## Other rules
 - Two ascents are of one route if their crag's and route's names match, whatever their case, spacing, accents on Latin letters, invisible characters, or kind of apostrophe, double quote or dash. Names are shown as they were typed. A boulder and a roped climb are never one route.
@@ -40,6 +43,6 @@
 - A coach can't list a climber's ascents, but can learn about the ones that count by trying conditions, such as on a crag's name.
 - A coach can log ascents and share as a climber does. Anyone may join as a coach, and a share needs no acceptance.
 - Logging in ignores the case of a name, but a share or a path has to spell it as it was registered.
-- Each copy of the server builds two of a member's pyramids at once. Their others wait, and get 429 after 20 seconds.
+- Each copy of the server builds two of a member's pyramids at once. Their others wait, and get 429 after 20 seconds. A pyramid gets 504 after three minutes.
 - A log holds 50,000 ascents. A crag's or a route's name has up to 100 characters, and an ascent up to 10,000 falls and as many rests. A condition has up to 4,000 bytes and 50 comparisons.
 - `not like` counts toward the limit on `like`. A share that was saved beyond a condition's limits goes on working, but can't be given again.

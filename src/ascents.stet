@@ -25,7 +25,8 @@ pub fn add_routes(edit router: http.Router<Text>) {
 const max_ascents = 50_000
 
 type Name = Text
-  where it.char_count() <= 100 and not climbs.folded(it).is_empty(), "must have 1 to 100 characters"
+  where it.char_count() <= climbs.max_name_chars and not climbs.folded(it).is_empty(),
+    "must have 1 to 100 characters"
 
 type Tally = Int where 0 <= it <= 10_000
 

@@ -18,6 +18,8 @@ pub Discipline is Json, Row
 pub type Style = onsight | flash | redpoint | top_rope | attempt
 pub Style is Json, Row
 
+pub const max_name_chars = 100
+
 // Returns what all ascents of one route have in common, however its names were typed. It's a hash
 // so that a whole log of them is small.
 //

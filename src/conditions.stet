@@ -8,7 +8,7 @@ import time { Date }
 import server/db { Tx }
 import server/db_query { column }
 import ./access { View }
-import ./climbs { Discipline, Style }
+import ./climbs { Discipline, Style, max_name_chars }
 import ./grades { Grade, System }
 import ./phrases
 
@@ -80,10 +80,7 @@ const max_likes = 2
 
 fn query_for(view: View, condition: Condition) -> db_query.Query {
   filter = condition.filter()
-  error.check(
-    count_likes(filter) <= max_likes,
-    "a condition may use like at most {max_likes} times",
-  )
+  check_likes(filter)
   query = db_query.build("ascents", filter, [], _ => describe(view), limits)
 
   // The first release's ids came from a counter, so their gaps show what a share leaves out. The
@@ -92,12 +89,25 @@ fn query_for(view: View, condition: Condition) -> db_query.Query {
   query
 }
 
-fn count_likes(filter: Filter) -> Int {
+fn check_likes(filter: Filter) {
+  subjects = subjects_of_likes(filter)
+  error.check(subjects.size <= max_likes, "a condition may use like at most {max_likes} times")
+
+  // Matching a longer text against each name as a pattern can take minutes on a full log.
+  error.check(
+    not subjects.any(left => left is :value(:text(text)) and text.char_count() > max_name_chars),
+    "a text on the left of like may have at most {max_name_chars} characters",
+  )
+}
+
+// Returns what's on the left of each `like`.
+fn subjects_of_likes(filter: Filter) -> List<Operand> {
   match filter {
-    :all_of(parts) | :any_of(parts) | :none_of(parts) => parts.sum(part => count_likes(part))
-    :exists(_, part) => count_likes(part)
-    :compare(_, :like, _) => 1
-    :compare(_, _, _) | :one_of(_, _) | :is_null(_) => 0
+    :all_of(parts) | :any_of(parts) | :none_of(parts) =>
+      parts.flat_map(part => subjects_of_likes(part))
+    :exists(_, part) => subjects_of_likes(part)
+    :compare(left, :like, _) => [left]
+    :compare(_, _, _) | :one_of(_, _) | :is_null(_) => []
   }
 }
 

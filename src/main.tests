@@ -943,6 +943,22 @@ test "a condition is refused just if it has over two likes, wherever they are" (
   })
 }
 
+test "a text on the left of like may be as long as a name, and a pattern may be longer" {
+  with_server(() => {
+    (ann, cy) = (climber("ann"), coach("cy"))
+    longest = "é".repeat(100)
+    _ = log(ann, Climb { route: longest })
+    _ = share(ann, "cy")
+    expect pyramid_of(ann, "'{longest}' like route and route like '%{longest}%'") == "6a:1"
+    for reply in replies_to("outdoors or '{longest}e' not like route", ann, cy) {
+      expect reply.status() == 400 and reply.text_at("error").contains("100 characters")
+    }
+
+    share_as_before(ann, "'{longest}e' not like route")
+    expect seen_by(cy) == "6a:1"
+  })
+}
+
 // ## Taking turns
 
 // A simulated statement takes no time. This makes each one that reads ascents slow, whatever it is.
@@ -1002,6 +1018,22 @@ test "a pyramid that doesn't get a turn is refused, and the turns come back" {
 
     expect statuses.sorted() == [200, 200, 429]
     expect pyramid_of(ann, "") == ""
+  })
+}
+
+test "a pyramid that takes the database over a minute still arrives" {
+  set_time_limit(120s)
+  with_server(() => {
+    ann = climber("ann").with_timeout(2m)
+    (_, status) = tasks.all(
+      () => lock_ascents(70s),
+      () => {
+        wait(100ms)
+        ann.get("/pyramid?system=french").status()
+      },
+    )
+
+    expect status == 200
   })
 }
 

@@ -18,7 +18,8 @@ import ./pyramid { Entry, Level }
 
 pub fn add_routes(edit router: http.Router<Text>) {
   // A full log takes a third of the default CPU time, which leaves too little on a slow machine.
-  router.with(http.Options { cpu: 2s }, group => {
+  // The database takes about 80 seconds over slow/costliest_conditions.py's worst.
+  router.with(http.Options { cpu: 2s, time_limit: 3m }, group => {
     group.read("GET /pyramid", show_own)
     group.read("GET /pyramid.csv", download_own)
     group.read("GET /climbers/:name/pyramid", show_shared)

@@ -23,6 +23,12 @@ try:
         share = {"coach": "cy", "condition": " or ".join(["grade>1"] * too_many), "system": "ewbank"}
         assert call("POST", "/shares", ann, share)[0] == 400
 
+    # A like is slow when it nearly matches at every place. slow/ has costlier conditions still.
+    likes = [f'route not like "%{"壁" * 50}{n}"' for n in range(2)]
+    most_likes = " and ".join(likes + [f'not route contains "{n}"' for n in range(MAX_COMPARISONS - 2)])
+    ok("POST", "/shares", ann, {"coach": "cy", "condition": most_likes})
+    assert count_routes(cy, most_likes, "/climbers/ann/pyramid") == MAX_ASCENTS
+
     ok("POST", "/shares", ann, {"coach": "cy", "condition": most_grades, "system": "yds"})
     assert count_routes(cy, most_grades, "/climbers/ann/pyramid") == MAX_ASCENTS
 
