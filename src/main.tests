@@ -588,6 +588,24 @@ test "a condition on a share limits all that its coach sees" {
   })
 }
 
+test "a coach's reply has the share that it was built under, and a climber's own has none" {
+  with_server(() => {
+    (ann, cy) = (climber_with_sends("ann"), coach("cy"))
+    _ = share_only(ann, "outdoors since 2026")
+    reply = cy.get("/climbers/ann/pyramid{query("sport")}")
+    expect reply.text_at("condition") == `discipline = "sport"`
+    expect reply.json_at("share") == `{"condition":"outdoors and date >= 2026-01-01"}`
+
+    _ = ann.post("/shares", `{"coach":"cy","condition":"grade < \"7a\"","system":"french"}`)
+    expect cy.get("/climbers/ann/pyramid?system=yds").json_at("share")
+      == `{"condition":"grade < \"7a\"","system":"french"}`
+
+    _ = share(ann, "cy")
+    expect cy.get("/climbers/ann/pyramid?system=french").json_at("share") == `{"condition":""}`
+    expect not ann.get("/pyramid?system=french").contains("share")
+  })
+}
+
 test "a share of problems shows no roped climbs" {
   with_server(() => {
     (ann, cy) = (climber_with_sends("ann"), coach("cy"))
