@@ -606,6 +606,25 @@ test "a coach's reply has the share that it was built under, and a climber's own
   })
 }
 
+test "a coach who looks as a share changes is told which one their pyramid is of" {
+  with_server(() => {
+    (ann, cy) = (climber("ann"), coach("cy"))
+    _ = log(ann, Climb { route: "A", grade: "6a" })
+    _ = log(ann, Climb { route: "B", grade: "7a", outdoors: false })
+    _ = share_only(ann, "outdoors")
+    path = "/climbers/ann/pyramid?system=french"
+    replies = simulate(only: [], () => {
+      tasks.map_index(3, at => if at == 0 { share_only(ann, "indoors") } else { cy.get(path) })
+    })
+
+    expect replies[0].status() == 204
+    for reply in replies[1..] {
+      seen = "{reply.text_at("share.condition")}: {drawn(reply)}"
+      expect seen is "outdoors: 6a:1" | "not outdoors: 7a:1"
+    }
+  })
+}
+
 test "a share of problems shows no roped climbs" {
   with_server(() => {
     (ann, cy) = (climber_with_sends("ann"), coach("cy"))
@@ -1299,7 +1318,17 @@ fn Member.look_at(self, owner: Member, edit rng: random.Rng) {
   expected = model.expected_rows(owner.climbs, system, tests)
   expect rows_of(reply) == expected
   expect cells(sheet)[1..] == expected
+
+  listed = json.decode<ListedShares>(@client.get("/climbers").body).items
+  given = if is_own { none } else { listed.first_where(item => item.name == owner.name) }
+  expect json.decode<WithShare>(reply.body).share
+    == given.map(item => Share { condition: item.condition, system: item.system })
 }
+
+data Share is Json { condition: Text, system: Text? }
+data WithShare is Json { share: Share? }
+data ListedShare is Json { name: Text, condition: Text, system: Text? }
+data ListedShares is Json { items: List<ListedShare> }
 
 fn names_in(page: Reply) -> List<Text> {
   List.filled_by(page.int_at("items.size"), at => page.text_at("items.{at}.name"))
