@@ -89,6 +89,8 @@ pub fn shared_view(edit tx: Tx, coach: SignedIn<Text>, climber_name: Str) -> Vie
     }
   }
 
+  claim if succeeds { not result.is_own }
+
   named = climbers_of(coach).where("name = {climber_name}")
   share = shares_with(coach).where("climber_id = (select id from {named})")
   received = error.found(tx.one<Received>("select * from {share}"))

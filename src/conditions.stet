@@ -3,6 +3,7 @@ part proofs/conditions
 
 import error
 import filters { Comparison, Filter, Operand, Record, Value }
+import json { Json }
 import sql { Row }
 import time { Date }
 import server/db { Tx }
@@ -15,6 +16,7 @@ import ./phrases
 // A formula such as `outdoors and grade >= "6a"`, and the system that its grades are in.
 pub data Condition { formula: Text, system: System? }
 pub Condition is Row { formula as "condition" }
+pub Condition is Json { formula as "condition" }
 
 pub fn no_limit() -> Condition { Condition { formula: "", system: none } }
 

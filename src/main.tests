@@ -521,7 +521,8 @@ test "a coach sees a pyramid just while it's shared with them" {
     expect share(ann, "cy") == 204 and share(ann, "cy") == 204
     expect ann.get("/shares").json_at("items.0.name") == `"cy"`
     expect cy.get("/climbers").text_at("items.0.name") == "ann"
-    expect cy.get(path).body == ann.get("/pyramid?system=french").body
+    expect cy.get(path).body.replace(`"share":{"condition":""},`, "")
+      == ann.get("/pyramid?system=french").body
     expect drawn(cy.get("/climbers/ann/pyramid{query("trad", "yds")}")) == "5.9:1"
     expect cy.get("/climbers/ann/pyramid.csv?system=yds").body
       == ann.get("/pyramid.csv?system=yds").body

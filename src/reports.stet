@@ -12,7 +12,7 @@ import server/slots
 import server/verbs { Verbs }
 import ./access { View }
 import ./climbs { Style }
-import ./conditions
+import ./conditions { Condition }
 import ./grades { System }
 import ./pyramid { Entry, Level }
 
@@ -29,8 +29,16 @@ pub fn add_routes(edit router: http.Router<Text>) {
 
 data Choices is http.Query { system: System, condition: conditions.Typed = "" }
 
-// `condition` is the formula that was applied, which shows how plain words were read.
-data Report is Json { system: System, condition: Text, routes: Int, levels: List<ReportLine> }
+// `condition` is the formula that was applied, which shows how plain words were read. A coach's
+// report has the `share` that was applied too.
+data Report is Json {
+  system: System,
+  condition: Text,
+  share: Condition?,
+  routes: Int,
+  levels: List<ReportLine>,
+}
+
 data ReportLine is Json { grade: Text, routes: Int, latest: Date? }
 
 fn show_own(climber: SignedIn<Text>, choices: Choices) -> Report {
@@ -102,6 +110,14 @@ fn report(edit tx: Tx, view: View, choices: Choices) -> Report {
     any pyramid.build(_, _) returned built { shows(result, built) }
   }
 
+  // Only the climber is ever sent a pyramid that doesn't say what limits it.
+  claim if succeeds {
+    match result.share {
+      some(share) => not view.is_own and share == view.limit
+      none => view.is_own
+    }
+  }
+
   condition = conditions.read(choices.condition, choices.system, Clock.now())
   wanted = conditions.accepted_ids(edit tx, view, condition)
   log = tx.all<Logged>("select * from {view.ascents}")
@@ -109,6 +125,7 @@ fn report(edit tx: Tx, view: View, choices: Choices) -> Report {
   Report {
     system: choices.system,
     condition: condition.formula,
+    share: if view.is_own { none } else { view.limit },
     routes: levels.sum(level => level.routes),
     levels: levels.map(level => {
       ReportLine { grade: level.grade.name(), routes: level.routes, latest: level.latest }
