@@ -3,15 +3,6 @@
 ## Open questions about the spec
 - **May a long text be on the left of `like`?** We say no, if it's longer than a name can be. In `"some text" like route` each route's name is the pattern, and on a full log one such test of a 4,000-byte text runs out of a request's usual 30 seconds. The other answer drops this limit, and needs pyramids to be allowed longer still.
 - **Should there be a limit on `contains` too?** We say no, and allow a pyramid three minutes instead. A share and its coach can each have 50 searches, which take about 80 seconds on a full log of names that were made to be slow. A limit would shorten the time for which one request can hold a connection, but would refuse conditions that work today.
-- **Does a repeat count when the condition rejects the first clean ascent?** We say no. The first clean ascent is found in the whole log, and the condition is then asked about that one. So a route sent in 2024 and repeated in 2026 isn't in "since 2026". Any other answer would count it at a date that isn't its first.
-- **What is a band?** We take it to be one row of the conversion chart: a narrow run of difficulty that has at least one grade of each system, and just one of the coarsest. A round trip can't always return the very same grade, since the systems have different numbers of grades.
-- **Whose filter applies when a coach looks?** Both. A climber may put a condition on a share, and the coach's own condition can only narrow that. A share with no condition covers all of the climber's sends.
-- **Is a top rope without falls or rests clean?** We say yes, as the spec only rules out falls and rests. So a later lead of that route is a repeat, and `style != "top_rope"` leaves the route out.
-- **When is "last spring"?** The latest spring that has ended, by northern seasons of whole months (spring is March to May) and by the date in UTC. A climber in the south should name a month or a date.
-- **Does "routes" leave out boulders?** We say no, since the spec calls anything that's logged a route. So a share of "outdoor routes" shows outdoor boulders too, and "sport and trad" is the way to leave them out. The other answer is that it means roped climbs. "Problems" does mean boulders.
-- **Should a condition on `grade` leave out the other family altogether?** We say no. A test of `grade` is false of the other family's ascents, so its opposite is true of them. A share limited to `grade < "7a"` shows no boulders, but `not grade >= "7a"` and `grade != "7a"` show every one. The other answer would hide them, even under `grade >= "7a" or discipline = "boulder"`.
-- **Does a space at the end of a search count?** We say no, as for a name. So `route starts_with "la "` accepts Larambla, and `route like "la %"` is the way to leave it out. The other answer would change what saved shares show.
-- **Is a gym's route the same one once it's been reset?** We say yes, since a route is known only by its crag's name and its own. So two routes that were both logged as "Pink" at one gym count once, even at different grades. The other answer is to tell indoor routes apart by grade or by a date.
 
 ## Rules that must always hold
 1. A route counts once in my pyramid, at the date of my first clean ascent of it.
@@ -46,3 +37,16 @@
 - Each copy of the server builds two of a member's pyramids at once. Their others wait, and get 429 after 20 seconds. A pyramid gets 504 after three minutes.
 - A log holds 50,000 ascents. A crag's or a route's name has up to 100 characters, and an ascent up to 10,000 falls and as many rests. A condition has up to 4,000 bytes and 50 comparisons.
 - `not like` counts toward the limit on `like`. A share that was saved beyond a condition's limits goes on working, but can't be given again.
+
+### Settled by the owner
+- The first clean ascent is found in the whole log, and the condition is then asked about that one. So a route sent in 2024 and repeated in 2026 isn't in "since 2026".
+- A band is one row of the conversion chart: a narrow run of difficulty that has at least one grade of each system, and just one of the coarsest. A round trip can't always return the very same grade. The chart stands as it is.
+- When a coach looks, both the share's condition and their own apply, so theirs can only narrow it. A share with no condition covers all of the climber's sends.
+- A top rope without falls or rests is clean. So a later lead of that route is a repeat, and `style != "top_rope"` leaves the route out.
+- "Last spring" is the latest spring that has ended, by northern seasons of whole months (spring is March to May) and by the date in UTC. A climber in the south should name a month or a date.
+- "Routes" includes boulders. So a share of "outdoor routes" shows outdoor boulders too, and "sport and trad" is the way to leave them out. "Problems" means boulders.
+- A test of `grade` is false of the other family's ascents, so its opposite is true of them. A share limited to `grade < "7a"` shows no boulders, but `not grade >= "7a"` and `grade != "7a"` show every one.
+- A space at the end of a search doesn't count, as for a name. So `route starts_with "la "` accepts Larambla, and `route like "la %"` is the way to leave it out.
+- A gym's route is the same one once it's been reset. So two routes that were both logged as "Pink" at one gym count once, even at different grades.
+- Older shares keep the formulas that they were saved with, and the first release's ascents keep their ids.
+- Accounts have no quota.
