@@ -1290,8 +1290,9 @@ fn Member.share_any(edit self, coach_name: Str, edit rng: random.Rng) {
   system = model.random_system(edit rng)
   limit = model.random_condition(edit rng, system)
   body = json.object().put("coach", coach_name).put("condition", limit.typed).put("system", system)
-  expect @client.post("/shares", body.finish()).status() == 204
-  @limits[coach_name] = limit.test
+  status = @client.post("/shares", body.finish()).status()
+  expect status == if limit.has_too_many_likes() { 400 } else { 204 }
+  if status == 204 { @limits[coach_name] = limit.test }
 }
 
 fn Member.stop_sharing(edit self, coach_name: Str) {
@@ -1314,6 +1315,11 @@ fn Member.look_at(self, owner: Member, edit rng: random.Rng) {
     }
 
     tests.push(limit)
+  }
+
+  if asked.has_too_many_likes() {
+    expect reply.status() == 400 and sheet.status() == 400
+    return
   }
 
   expected = model.expected_rows(owner.climbs, system, tests)

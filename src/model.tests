@@ -195,6 +195,9 @@ pub fn random_ascent(edit rng: Rng) -> Climb {
 
 pub data Asked { typed: Text, test: Test }
 
+// No name that's drawn has the word in it.
+pub fn Asked.has_too_many_likes(self) -> Bool { @typed.count(" like ") > 2 }
+
 pub fn random_condition(edit rng: Rng, system: Str) -> Asked {
   match rng.below(6) {
     0 => Asked { typed: "", test: :all([]) }
