@@ -1,8 +1,7 @@
 # Notes
 
 ## Open questions about the spec
-- **May a long text be on the left of `like`?** We say no, if it's longer than a name can be. In `"some text" like route` each route's name is the pattern, and on a full log one such test of a 4,000-byte text runs out of a request's usual 30 seconds. The other answer drops this limit, and needs pyramids to be allowed longer still.
-- **Should there be a limit on `contains` too?** We say no, and allow a pyramid three minutes instead. A share and its coach can each have 50 searches, which take about 80 seconds on a full log of names that were made to be slow. A limit would shorten the time for which one request can hold a connection, but would refuse conditions that work today.
+None.
 
 ## Rules that must always hold
 1. A route counts once in my pyramid, at the date of my first clean ascent of it.
@@ -15,6 +14,12 @@
 8. A route counts once, in whichever of the ways below I typed its names, and whichever release saved each ascent.
 9. A condition treats two names as the same just when my pyramid does.
 10. No condition within the limits times out on a full log, on a server that's otherwise idle.
+11. An import adds all of its new rows or none, and never changes or deletes an ascent. Sending the same sheet twice, even at once, adds them once.
+12. A preview gets the reply or the refusal that the import would, and changes nothing.
+13. A downloaded log, if its size and names are within today's limits, imports into an empty account as the same ascents in the same order.
+14. An imported ascent counts just as if I had logged it by itself.
+15. Nobody else can download my log, even if I share with them, and a spreadsheet runs none of its cells as a formula.
+16. Neither importing nor downloading a full log times out, on a server that's otherwise idle.
 
 ## Other rules
 - Two ascents are of one route if their crag's and route's names match, whatever their case, spacing, accents on Latin letters, invisible characters, or kind of apostrophe, double quote or dash. Names are shown as they were typed. A boulder and a roped climb are never one route.
@@ -37,6 +42,8 @@
 - Each copy of the server builds two of a member's pyramids at once. Their others wait, and get 429 after 20 seconds. A pyramid gets 504 after three minutes.
 - A log holds 50,000 ascents. A crag's or a route's name has up to 100 characters, and an ascent up to 10,000 falls and as many rests. A condition has up to 4,000 bytes and 50 comparisons.
 - `not like` counts toward the limit on `like`. A share that was saved beyond a condition's limits goes on working, but can't be given again.
+- An imported row matches a logged ascent if they're of one route and every other field is equal. Each logged ascent causes one matching row to be skipped, earliest row first.
+- New rows count as logged in the sheet's order, after everything that's already in the log.
 
 ### Settled by the owner
 - The first clean ascent is found in the whole log, and the condition is then asked about that one. So a route sent in 2024 and repeated in 2026 isn't in "since 2026".
@@ -50,3 +57,5 @@
 - A gym's route is the same one once it's been reset. So two routes that were both logged as "Pink" at one gym count once, even at different grades.
 - Older shares keep the formulas that they were saved with, and the first release's ascents keep their ids.
 - Accounts have no quota.
+- A text on the left of `like` may be no longer than a name.
+- `contains` has no limit of its own, and a pyramid is allowed three minutes instead.
