@@ -43,7 +43,7 @@ data NewAscent is Json {
   date: Date,
 }
 
-data Ascent is Row {
+pub data Ascent is Row {
   id: Id<Ascents>,
   crag: Text,
   route: Text,

@@ -16,6 +16,7 @@ import ./accounts
 import ./ascents
 import ./charts
 import ./database
+import ./logbooks
 import ./pyramid
 import ./reports
 import ./shares
@@ -41,6 +42,7 @@ fn add_routes(edit router: http.Router<Text>) {
 fn add_routes_with_data(edit router: http.Router<Text>) {
   accounts.add_routes(edit router)
   ascents.add_routes(edit router)
+  logbooks.add_routes(edit router)
   reports.add_routes(edit router)
   shares.add_routes(edit router)
   router.health("/healthz", () => true)

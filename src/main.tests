@@ -997,6 +997,51 @@ test "a text on the left of like may be as long as a name, and a pattern may be 
   })
 }
 
+// ## Downloading a log
+
+const header = "date,crag,route,discipline,outdoors,system,grade,style,falls,rests"
+
+// Returns the download's rows under its header.
+fn downloaded(client: TestClient) -> List<List<Text>> {
+  reply = client.get("/ascents.csv")
+  expect reply.status() == 200 and reply.body.starts_with("\u{feff}{header}\r\n")
+  copy csv.rows(reply.body, ',')[1..]
+}
+
+test "a download has the whole log, oldest first, and each day in the order of logging" {
+  with_server(() => {
+    ann = climber("ann")
+    first = log(ann, Climb { route: "B", crag: " Céüse ", grade: "7A+", style: "attempt" })
+    _ = log(ann, Climb { route: "A", falls: 2, rests: 1, outdoors: false, style: "top_rope" })
+    for _ in 0..2 {
+      _ = log(ann, Climb { route: "Cling, Start", date: "2025-01-01" })
+    }
+
+    move_row_to_end(first)
+    expect downloaded(ann).map(row => row.join("|")) == [
+      "2025-01-01|Siurana|Cling, Start|sport|true|french|6a|redpoint|0|0",
+      "2025-01-01|Siurana|Cling, Start|sport|true|french|6a|redpoint|0|0",
+      "2026-06-01|Céüse|B|sport|true|french|7a+|attempt|0|0",
+      "2026-06-01|Siurana|A|sport|false|french|6a|top_rope|2|1",
+    ]
+
+    sheet = ann.get("/ascents.csv")
+    expect sheet.header("content-type") == "text/csv; charset=utf-8"
+    expect sheet.header("content-disposition").contains(`attachment; filename="ascents.csv"`)
+  })
+}
+
+test "a download marks a name that would run as a formula, and a share doesn't give it away" {
+  with_server(() => {
+    (ann, cy) = (climber("ann"), coach("cy"))
+    _ = log(ann, Climb { crag: "@home", route: "=1+1" })
+    _ = share(ann, "cy")
+    expect downloaded(ann)[0][1..3].join("|") == "'@home|'=1+1"
+    expect downloaded(cy).is_empty()
+    expect anonymous().get("/ascents.csv").status() == 401
+  })
+}
+
 // ## Taking turns
 
 // A simulated statement takes no time. This makes each one that reads ascents slow, whatever it is.
