@@ -13,7 +13,7 @@ import server/row_ids { Id }
 import server/verbs { Verbs }
 import ./access { Ascents }
 import ./climbs { Discipline, Style }
-import ./grades { Grade, System }
+import ./grades { System }
 
 pub fn add_routes(edit router: http.Router<Text>) {
   router.change("POST /ascents", log_ascent)
@@ -24,13 +24,13 @@ pub fn add_routes(edit router: http.Router<Text>) {
 // A pyramid reads its climber's whole log. This is a hundred ascents a week for about ten years.
 const max_ascents = 50_000
 
-type Name = Text
+pub type Name = Text
   where it.char_count() <= climbs.max_name_chars and not climbs.folded(it).is_empty(),
     "must have 1 to 100 characters"
 
-type Tally = Int where 0 <= it <= 10_000
+pub type Tally = Int where 0 <= it <= 10_000
 
-data NewAscent is Json {
+pub data NewAscent is Json {
   crag: Name,
   route: Name,
   discipline: Discipline,
@@ -61,12 +61,55 @@ pub data Ascent is Row {
 Ascent is Json { skip place_in_day }
 Ascent is row_ids.Searchable
 
-fn NewAscent.checked_grade(self) -> Grade {
+// All that tells one ascent from another, apart from the order of logging.
+pub data Facts is Row {
+  route_key: Text,
+  discipline: Discipline,
+  outdoors: Bool,
+  system: System,
+  grade: Text,
+  style: Style,
+  falls: Int,
+  rests: Int,
+  date: Date,
+}
+
+// A new ascent that has met the rules, in the form in which it's saved.
+pub data Checked is Row {
+  crag: Text,
+  crag_folded: Text,
+  route: Text,
+  route_folded: Text,
+  facts: Facts,
+}
+
+pub fn NewAscent.checked(self, now: Moment) -> Checked {
   if @system.family != @discipline.family {
     fail error.with_field(error.bad_request("doesn't grade that discipline"), "system")
   }
 
-  error.check_field("grade", @system.grade_named(@grade), "isn't a grade of that system")
+  grade = error.check_field("grade", @system.grade_named(@grade), "isn't a grade of that system")
+  if not has_begun(@date, now) {
+    fail error.with_field(error.bad_request("must be today or a past day"), "date")
+  }
+
+  Checked {
+    crag: unicode.trim(@crag),
+    crag_folded: climbs.folded(@crag),
+    route: unicode.trim(@route),
+    route_folded: climbs.folded(@route),
+    facts: Facts {
+      route_key: climbs.route_key(@discipline.family, @crag, @route),
+      discipline: @discipline,
+      outdoors: @outdoors,
+      system: @system,
+      grade: grade.name(),
+      style: @style,
+      falls: @falls,
+      rests: @rests,
+      date: @date,
+    },
+  }
 }
 
 // The furthest time zone is 14 hours ahead of UTC. Postgres has no year 0.
@@ -76,26 +119,23 @@ fn has_begun(date: Date, now: Moment) -> Bool { date.year > 0 and date.start_of_
 // or a condition on `id`. JavaScript reads 15 digits exactly.
 fn new_id() -> Int { clock.random_id(1_000_000_000_000_000) }
 
-fn log_ascent(climber: SignedIn<Text>, edit tx: Tx, new: NewAscent) -> Created<Ascent> {
-  grade = new.checked_grade()
-  if not has_begun(new.date, Clock.now()) {
-    fail error.with_field(error.bad_request("must be today or a past day"), "date")
-  }
-
-  log = access.own_ascents(climber)
-  if row.required(tx.one<Int>("select count(*) from {log}")) >= max_ascents {
+pub fn check_room(logged: Int, new: Int) {
+  if logged + new > max_ascents {
     fail error.conflict("a log holds at most {max_ascents} ascents", code: "log_full")
   }
+}
 
-  route_key = climbs.route_key(new.discipline.family, new.crag, new.route)
+fn log_ascent(climber: SignedIn<Text>, edit tx: Tx, new: NewAscent) -> Created<Ascent> {
+  Checked { crag, crag_folded, route, route_folded, facts } = new.checked(Clock.now())
+  log = access.own_ascents(climber)
+  check_room(row.required(tx.one<Int>("select count(*) from {log}")), 1)
   Created(row.required(tx.execute_one<Ascent>("""
     insert into {log} (id, crag, crag_folded, route, route_folded, route_key,
       discipline, outdoors, system, grade, style, falls, rests, date, place_in_day)
-    values ({new_id()}, {unicode.trim(new.crag)}, {climbs.folded(new.crag)},
-      {unicode.trim(new.route)}, {climbs.folded(new.route)}, {route_key},
-      {new.discipline}, {new.outdoors}, {new.system}, {grade.name()}, {new.style},
-      {new.falls}, {new.rests}, {new.date},
-      (select coalesce(max(place_in_day), 0) + 1 from {log} where date = {new.date}))
+    values ({new_id()}, {crag}, {crag_folded}, {route}, {route_folded}, {facts.route_key},
+      {facts.discipline}, {facts.outdoors}, {facts.system}, {facts.grade}, {facts.style},
+      {facts.falls}, {facts.rests}, {facts.date},
+      (select coalesce(max(place_in_day), 0) + 1 from {log} where date = {facts.date}))
     returning *
     """)))
 }
