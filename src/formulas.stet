@@ -15,6 +15,18 @@ pub fn marked(cell: Str) -> Text {
   text
 }
 
+// Undoes `marked`, and leaves any other ' alone.
+pub fn unmarked(cell: Str) -> Text {
+  var text = "", is_at_start = true
+  for char in cell.chars {
+    if is_at_start and is_sign(char) and text.ends_with("'") { _ = text.pop() }
+    text.push_char(char)
+    is_at_start = is_start_after(char, is_at_start)
+  }
+
+  text
+}
+
 fn is_sign(char: Char) -> Bool { char is '=' | '+' | '-' | '@' | '＝' | '＋' | '－' | '＠' }
 
 // A spreadsheet that's set to another separator starts a cell in the middle of ours, and may skip

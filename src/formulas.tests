@@ -37,3 +37,17 @@ test "no short text starts a formula once it's marked, whatever separator it's r
     expect not has_formula(row)
   }
 }
+
+test "every short text is itself again once its marks are off" {
+  for text in texts_up_to(5) { expect unmarked(marked(text)) == text }
+}
+
+test "any text is itself again once its marks are off" (text: Text) {
+  expect unmarked(marked(text)) == text
+}
+
+test "a name that has no mark is kept as it was typed" {
+  for name in ["'Tis", "'96 Special", "''69", "'007", "=1+1", "Rock 'n'-roll", "a, '-b"] {
+    expect unmarked(name) == name
+  }
+}
