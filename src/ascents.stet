@@ -117,7 +117,7 @@ fn has_begun(date: Date, now: Moment) -> Bool { date.year > 0 and date.start_of_
 
 // Gaps in a counter would tell a coach about ascents that they may not see, through their own ids
 // or a condition on `id`. JavaScript reads 15 digits exactly.
-fn new_id() -> Int { clock.random_id(1_000_000_000_000_000) }
+pub fn new_id() -> Int { clock.random_id(1_000_000_000_000_000) }
 
 pub fn check_room(logged: Int, new: Int) {
   if logged + new > max_ascents {

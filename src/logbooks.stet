@@ -1,18 +1,25 @@
 // The routes that move a climber's whole log as a sheet.
 import csv
 import error
-import server/db
-import server/http { SignedIn }
+import json { Json }
+import sql { Row }
+import server/db { Tx }
+import server/http { Request, SignedIn }
 import server/sheets
 import server/slots
 import server/verbs { Verbs }
 import ./access
-import ./ascents { Ascent }
+import ./ascents { Ascent, Checked }
 import ./columns { Column }
+import ./imports { Logged }
+import ./uploads
 
 pub fn add_routes(edit router: http.Router<Text>) {
   router.with(http.Options { cpu: 2s, time_limit: 3m }, group => {
     group.read("GET /ascents.csv", download)
+    group.with(http.Options { max_body: 10_000_000 }, large => {
+      large.write("POST /ascents.csv", import_sheet)
+    })
   })
 }
 
@@ -34,4 +41,36 @@ fn download(climber: SignedIn<Text>) -> http.Response {
 
     http.bytes(200, sheets.content_type, sheet.into_bytes()).as_attachment("ascents.csv")
   })
+}
+
+fn import_sheet(climber: SignedIn<Text>, request: Request, body: http.TextBody) -> http.Response {
+  in_turn(climber, () => {
+    // The rows are checked first, since a transaction can't wait that long between statements.
+    now = Clock.now()
+    upload = request.compute(() => Frozen.of(uploads.read(body.text, now)))
+    match upload {
+      :bad(rows) => http.json(400, json.encode(rows))
+      :good(sheet) => {
+        added = db.transaction(tx => add(edit tx, climber, sheet))
+        http.json(200, json.encode(Counts { added, skipped: sheet.size - added }))
+      }
+    }
+  })
+}
+
+data Counts is Json { added: Int, skipped: Int }
+data NewRow is Row { id: Int, ascent: Checked, place_in_day: Int }
+
+// Returns how many were added.
+fn add(edit tx: Tx, climber: SignedIn<Text>, sheet: [Checked]) -> Int {
+  log = access.own_ascents(climber)
+  logged = tx.all<Logged>("""
+    select route_key, discipline, outdoors, system, grade, style, falls, rests, date, place_in_day
+    from {log}
+    """)
+  additions = imports.additions(logged, sheet.map(ascent => ascent.facts))
+  ascents.check_room(logged.size, additions.size)
+  tx.insert_all(log, additions.map(new => {
+    NewRow { id: ascents.new_id(), ascent: sheet[new.at], place_in_day: new.place_in_day }
+  }))
 }

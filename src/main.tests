@@ -1042,6 +1042,194 @@ test "a download marks a name that would run as a formula, and a share doesn't g
   })
 }
 
+// ## Importing a log
+
+const sheet_s = """
+  date,crag,route,discipline,outdoors,system,grade,style,falls,rests
+  2026-06-01,Ceuse,berlin,sport,true,french,7c+,redpoint,0,0
+  2025-06-01,Céüse,Berlin,sport,true,french,7c,redpoint,0,0
+  2026-05-02,Smith Rock,"Heinous Cling, Start",sport,true,yds,5.12a,flash,,
+  2026-05-03,Smith Rock,Chain Reaction,sport,true,yds,5.12c,redpoint,2,0
+  2026-05-04,Bishop,High Plains Drifter,boulder,true,hueco,V7,redpoint,0,0
+  """
+
+fn Climb.cells(self) -> List<Text> {
+  [
+    @date,
+    @crag,
+    @route,
+    @discipline,
+    "{@outdoors}",
+    @system,
+    @grade,
+    @style,
+    "{@falls}",
+    "{@rests}",
+  ]
+}
+
+fn sheet_of(climbs: [Climb]) -> Text {
+  var sheet = "{header}\n"
+  for climb in climbs { csv.add_exact_row(edit sheet, climb.cells(), ',') }
+  sheet
+}
+
+fn send_sheet(client: TestClient, sheet: [u8], options: Str = "") -> Reply {
+  client.with_header("content-type", "text/csv")
+    .call_with_bytes("POST", "/ascents.csv{options}", sheet)
+}
+
+// Returns the numbers that were added and skipped.
+fn imported(client: TestClient, sheet: Str, options: Str = "") -> (Int, Int) {
+  reply = send_sheet(client, sheet, options)
+  expect reply.status() == 200
+  (reply.int_at("added"), reply.int_at("skipped"))
+}
+
+test "an imported sheet is in the pyramids and the download" {
+  with_server(() => {
+    ann = climber("ann")
+    expect send_sheet(ann, sheet_s).body == `{"added":5,"skipped":0}`
+    expect rows_of(ann.get("/pyramid?system=french"))
+      == ["7c|1|2025-06-01", "7b+|0|", "7b|0|", "7a+|1|2026-05-02"]
+    expect pyramid_of(ann, "", "font") == "7A+:1"
+
+    rows = csv.rows(sheet_s.replace("flash,,", "flash,0,0"), ',')
+    expect downloaded(ann) == [rows[2], rows[3], rows[4], rows[5], rows[1]]
+  })
+}
+
+test "each logged ascent causes one matching row to be skipped" {
+  with_server(() => {
+    ann = climber("ann")
+    expect imported(ann, sheet_s) == (5, 0)
+    expect imported(ann, sheet_s) == (0, 5)
+    expect imported(ann, sheet_s.replace("Céüse", "CEUSE")) == (0, 5)
+
+    with_a_lap = "{sheet_s}\n{sheet_s.lines()[4]}"
+    expect imported(ann, with_a_lap) == (1, 5)
+    expect imported(ann, with_a_lap) == (0, 6)
+    expect imported(ann, sheet_s.replace("redpoint,2", "redpoint,3")) == (1, 4)
+    expect downloaded(ann).size == 7 and downloaded(ann)[0][1] == "Céüse"
+    expect imported(climber("bo"), sheet_s) == (5, 0)
+  })
+}
+
+test "a row that differs from a logged ascent in any one field is new" {
+  with_server(() => {
+    ann = climber("ann")
+    logged = Climb { route: "A", system: "ewbank", grade: "3" }
+    _ = log(ann, logged)
+    for other in [
+      Climb { ..logged, date: "2026-06-02" },
+      Climb { ..logged, crag: "Margalef" },
+      Climb { ..logged, route: "B" },
+      Climb { ..logged, discipline: "trad" },
+      Climb { ..logged, outdoors: false },
+      Climb { ..logged, system: "french" },
+      Climb { ..logged, grade: "4" },
+      Climb { ..logged, style: "flash" },
+      Climb { ..logged, falls: 1 },
+      Climb { ..logged, rests: 1 },
+    ] {
+      expect imported(ann, sheet_of([other])) == (1, 0)
+    }
+  })
+}
+
+test "new rows count as logged in the sheet's order, after those that were there" {
+  with_server(() => {
+    ann = climber("ann")
+    berlin = berlin_at("Siurana")
+    first = log(ann, berlin)
+    expect imported(ann, sheet_of(["7b", "7a", "7a+"].map(grade => Climb { ..berlin, grade })))
+      == (2, 1)
+    expect downloaded(ann).map(row => row[6]) == ["7a", "7b", "7a+"]
+    expect pyramid_of(ann, "") == "7a:1"
+    expect ann.delete("/ascents/{first}").status() == 204
+    expect pyramid_of(ann, "") == "7b:1"
+
+    // Of two matching rows, it's the earlier that's skipped.
+    _ = imported(ann, sheet_of(["7b", "6a", "7b"].map(grade => Climb { ..berlin, grade })))
+    _ = log(ann, Climb { ..berlin, grade: "5c" })
+    expect downloaded(ann).map(row => row[6]) == ["7b", "7a+", "6a", "7b", "5c"]
+  })
+}
+
+test "a sheet may be as a European spreadsheet saves it, but not in Latin-1" {
+  with_server(() => {
+    ann = climber("ann")
+    lines: List<Text> = [
+      "\u{feff}Route;Crag;Date;Grade;System;Style;Discipline;Outdoors",
+      "Pink, left; The Depot ;2026-03-01;6B;French;Top Rope;Sport;No",
+      ";;;;;;;",
+    ]
+    expect imported(ann, lines.join("\r\n")) == (1, 0)
+    expect imported(ann, header) == (0, 0)
+
+    latin_1 = sheet_s.char_list().map(char => u8(Int(char)))
+    without_date = sheet_s.lines().map(line => line.cut(',').1 else "").join("\n")
+    expect send_sheet(ann, "").status() == 400 and send_sheet(ann, latin_1).status() == 400
+    for (sheet, column) in [(without_date, "date"), (sheet_s.replace("falls", "fall"), "fall")] {
+      refusal = send_sheet(ann, sheet)
+      expect refusal.status() == 400 and refusal.text_at("error").starts_with("{column}: ")
+      expect not refusal.contains("bad_rows")
+    }
+
+    expect listed_climbs(ann) == [
+      Climb {
+        crag: "The Depot",
+        route: "Pink, left",
+        grade: "6b",
+        style: "top_rope",
+        outdoors: false,
+        date: "2026-03-01",
+      },
+    ]
+  })
+}
+
+data ListedClimbs is Json { items: List<Climb> }
+
+fn listed_climbs(client: TestClient) -> List<Climb> {
+  json.decode<ListedClimbs>(client.get("/ascents").body).items
+}
+
+test "a sheet with bad rows adds nothing, and its reply lists them" {
+  with_server(() => {
+    ann = climber("ann")
+    (good, bad) = (Climb { route: "A\nB" }, Climb { route: "A", grade: "7z" })
+    reply = send_sheet(ann, """
+      {sheet_of([good, bad])}
+      03/04/2026,Siurana,A,sport,true,french,7a,redpoint,0,0
+      2026-06-01,Siurana,A,boulder,true,french,7a,redpoint,0,0
+      2026-06-01,Siurana,A,sport,true,french,7a,redpoint,0
+      """)
+    expect reply.status() == 400 and reply.int_at("bad_rows") == 4
+    expect json.parse(reply.body).at("problems").items().map(problem => problem.json()) == [
+      `{"row":3,"error":"grade: isn't a grade of that system","field":"grade"}`,
+      `{"row":5,"error":"date: must be a date, such as 2026-03-04","field":"date"}`,
+      `{"row":6,"error":"system: doesn't grade that discipline","field":"system"}`,
+      `{"row":7,"error":"a row must have 10 cells, and this has 9"}`,
+    ]
+
+    many = send_sheet(ann, sheet_of(List.filled(150, bad)))
+    expect many.int_at("bad_rows") == 150 and many.int_at("problems.size") == 100
+    expect many.int_at("problems.0.row") == 2 and many.int_at("problems.99.row") == 101
+    expect downloaded(ann).is_empty()
+  })
+}
+
+test "a share's condition covers imported ascents, and a stranger can't import" {
+  with_server(() => {
+    (ann, cy) = (climber("ann"), coach("cy"))
+    expect share_only(ann, `crag != "Ceuse"`).status() == 204
+    _ = imported(ann, sheet_s)
+    expect seen_by(cy) == "7a+:1" and downloaded(cy).is_empty()
+    expect send_sheet(anonymous(), sheet_s).status() == 401
+  })
+}
+
 // ## Taking turns
 
 // A simulated statement takes no time. This makes each one that reads ascents slow, whatever it is.
@@ -1159,6 +1347,7 @@ test "a coach can't tell that their share leaves out a route" {
 
     // When ids came from a counter, they gave the route away, both here and by `id = 1`.
     _ = log(cy, Climb { route: "A" })
+    _ = send_sheet(cy, sheet_of([hidden]))
     probes = ["", "id = 1", `route = "Pink"`]
     worlds.also_get(probes.map(condition => "/climbers/ann/pyramid{query(condition)}"))
   })
@@ -1439,6 +1628,7 @@ fn set_up_pair(name: Str) -> Customer {
     _ = log(owner, Climb { route: "{name} {system}", discipline: "boulder", system, grade })
   }
 
+  _ = send_sheet(owner, sheet_of([Climb { route: "{name} three", crag: "{name} crag" }]))
   limited = json.object().put("coach", "{name}-coach").put("condition", "crag = '{name} crag'")
   _ = owner.post("/shares", limited.finish())
   _ = share(trainer, name)
