@@ -3,6 +3,7 @@ import csv
 import error
 import json { Json }
 import sql { Row }
+import url
 import server/db { Tx }
 import server/http { Request, SignedIn }
 import server/sheets
@@ -11,7 +12,7 @@ import server/verbs { Verbs }
 import ./access
 import ./ascents { Ascent, Checked }
 import ./columns { Column }
-import ./imports { Logged }
+import ./imports { Addition, Logged }
 import ./uploads
 
 pub fn add_routes(edit router: http.Router<Text>) {
@@ -44,6 +45,7 @@ fn download(climber: SignedIn<Text>) -> http.Response {
 }
 
 fn import_sheet(climber: SignedIn<Text>, request: Request, body: http.TextBody) -> http.Response {
+  is_preview = asks_for_preview(request)
   in_turn(climber, () => {
     // The rows are checked first, since a transaction can't wait that long between statements.
     now = Clock.now()
@@ -51,26 +53,46 @@ fn import_sheet(climber: SignedIn<Text>, request: Request, body: http.TextBody) 
     match upload {
       :bad(rows) => http.json(400, json.encode(rows))
       :good(sheet) => {
-        added = db.transaction(tx => add(edit tx, climber, sheet))
+        added = if is_preview {
+          db.snapshot(tx => plan(edit tx, climber, sheet).size)
+        } else {
+          db.transaction(tx => add(edit tx, climber, sheet))
+        }
+
         http.json(200, json.encode(Counts { added, skipped: sheet.size - added }))
       }
     }
   })
 }
 
+// An `http.Query` would ignore a misspelled name, and so import what was only meant to be tried.
+fn asks_for_preview(request: Request) -> Bool {
+  (_, query) = request.target().cut('?')
+  match url.parse_query(query else "").map(param => "{param.name}={param.value}") {
+    [] | ["preview=false"] => false
+    ["preview=true"] => true
+    else => fail error.bad_request("the only parameter is preview, which must be true or false")
+  }
+}
+
 data Counts is Json { added: Int, skipped: Int }
 data NewRow is Row { id: Int, ascent: Checked, place_in_day: Int }
 
+fn plan(edit tx: Tx, climber: SignedIn<Text>, sheet: [Checked]) -> List<Addition> {
+  log = tx.all<Logged>("""
+    select route_key, discipline, outdoors, system, grade, style, falls, rests, date, place_in_day
+    from {access.own_ascents(climber)}
+    """)
+  additions = imports.additions(log, sheet.map(ascent => ascent.facts))
+  ascents.check_room(log.size, additions.size)
+  additions
+}
+
 // Returns how many were added.
 fn add(edit tx: Tx, climber: SignedIn<Text>, sheet: [Checked]) -> Int {
-  log = access.own_ascents(climber)
-  logged = tx.all<Logged>("""
-    select route_key, discipline, outdoors, system, grade, style, falls, rests, date, place_in_day
-    from {log}
-    """)
-  additions = imports.additions(logged, sheet.map(ascent => ascent.facts))
-  ascents.check_room(logged.size, additions.size)
-  tx.insert_all(log, additions.map(new => {
+  rows = plan(edit tx, climber, sheet).map(new => {
     NewRow { id: ascents.new_id(), ascent: sheet[new.at], place_in_day: new.place_in_day }
-  }))
+  })
+
+  tx.insert_all(access.own_ascents(climber), rows)
 }

@@ -1230,6 +1230,66 @@ test "a share's condition covers imported ascents, and a stranger can't import" 
   })
 }
 
+const preview = "?preview=true"
+
+test "a preview gets the import's reply or refusal, and changes nothing" {
+  with_server(() => {
+    ann = climber("ann")
+    expect imported(ann, sheet_s, preview) == (5, 0) and downloaded(ann).is_empty()
+    for sheet in ["", sheet_s.replace("7c+", "7z"), sheet_s, sheet_s.replace("V7", "V8")] {
+      before = test_db.rows("select * from ascent order by id")
+      tried = send_sheet(ann, sheet, preview)
+      expect test_db.rows("select * from ascent order by id") == before
+      real = send_sheet(ann, sheet, "?preview=false")
+      expect tried.status() == real.status() and tried.body == real.body
+    }
+
+    expect downloaded(ann).size == 6
+  })
+}
+
+test "any other parameter or value is refused, so that a slip doesn't import" {
+  with_server(() => {
+    ann = climber("ann")
+    for options in [
+      "preveiw=true",
+      "Preview=true",
+      "preview",
+      "preview=",
+      "preview=1",
+      "preview=TRUE",
+      "preview=true&system=yds",
+      "preview=true&preview=false",
+      "preview=false&x",
+    ] {
+      expect send_sheet(ann, sheet_s, "?{options}").status() == 400
+    }
+
+    expect downloaded(ann).is_empty()
+  })
+}
+
+test "a sheet whose new rows don't all fit in the log adds none, even as it races an ascent" {
+  set_time_limit(120s)
+  with_server(() => {
+    ann = climber("ann")
+    (a, b, c) = (Climb { route: "A" }, Climb { route: "B" }, Climb { route: "C" })
+    _ = log(ann, a)
+    copy_every_ascent(49_998)
+    for options in [preview, ""] {
+      refusal = send_sheet(ann, sheet_of([b, c]), options)
+      expect refusal.status() == 409 and refusal.text_at("code") == "log_full"
+    }
+
+    expect imported(ann, sheet_of([a, b]), preview) == (1, 1)
+    replies =
+      tasks.all(() => send_sheet(ann, sheet_of([a, b])).status(), () => send(ann, c).status())
+    expect replies is (200, 409) | (409, 201)
+    expect test_db.rows("select count(*) from ascent")[0][0] == "50000"
+    expect imported(ann, sheet_of([a, a])) == (0, 2)
+  })
+}
+
 // ## Taking turns
 
 // A simulated statement takes no time. This makes each one that reads ascents slow, whatever it is.
