@@ -1290,6 +1290,144 @@ test "a sheet whose new rows don't all fit in the log adds none, even as it race
   })
 }
 
+// ## There and back
+
+fn expect_round_trip(owner: TestClient, ascents: Int) {
+  (sheet, other) = (owner.get("/ascents.csv").body, climber("bo"))
+  expect imported(other, sheet) == (ascents, 0)
+  expect listed_climbs(other) == listed_climbs(owner)
+  expect other.get("/ascents.csv").body == sheet
+  expect imported(owner, sheet) == (0, ascents)
+}
+
+const awkward_names: [Str] = [
+  "=1+1",
+  "'=1+1",
+  "'Tis",
+  "-Minus",
+  "@home",
+  "007",
+  `Say "hi", then;=go`,
+  "Two\nlines",
+]
+
+test "a download with awkward names runs no formula, and imports as the same log" {
+  with_server(() => {
+    ann = climber("ann")
+    for route in awkward_names { _ = log(ann, Climb { route }) }
+    _ = log(ann, Climb { route: "=".repeat(100) })
+    for row in downloaded(ann) { expect not row.any(cell => cell[0] is '=' | '-' | '@') }
+    expect_round_trip(ann, 9)
+  })
+}
+
+test "a name that starts with an apostrophe is one route, whether it's logged or imported" {
+  with_server(() => {
+    ann = climber("ann")
+    climb = Climb { route: "'96 Special" }
+    _ = log(ann, climb)
+    expect imported(ann, sheet_of([climb])) == (0, 1) and downloaded(ann)[0][2] == climb.route
+  })
+}
+
+const name_pieces: [Str] = [
+  "a",
+  "É",
+  "7",
+  "'",
+  `"`,
+  "=",
+  "+",
+  "-",
+  "@",
+  "＝",
+  ",",
+  ";",
+  "\\",
+  " ",
+  "\t",
+  "\r",
+  "\n",
+  "\u{a0}",
+  "\u{feff}",
+  "\u{200b}",
+  "\u{1}",
+]
+
+test "a log of drawn names and ascents imports as the same log" (seed: u32) {
+  with_server(() => {
+    var rng = random.new(seed), logged = 0
+    ann = climber("ann")
+    for _ in 0..40 {
+      names = List.filled_by(2, _ => {
+        List.filled_by(1 + rng.below(6), _ => name_pieces[rng.below(name_pieces.size)]).join("")
+      })
+
+      // A name with nothing visible is refused.
+      climb = Climb { ..model.random_ascent(edit rng), crag: names[0], route: names[1] }
+      if send(ann, climb).status() == 201 { logged += 1 }
+    }
+
+    expect logged > 0
+    expect_round_trip(ann, logged)
+  })
+}
+
+test "a log that the first release saved imports as the same log" {
+  with_old_ascents(first_release_rows, ann => expect_round_trip(ann, 3))
+}
+
+// ## Imports that race or fail
+
+test "a sheet that's sent twice at once is added once, and an ascent isn't logged in its midst" {
+  with_server(() => {
+    ann = climber("ann")
+    sheet = sheet_of(["A", "B"].map(route => Climb { route }))
+    (one, other, _) = simulate(only: [], () => {
+      tasks.all(
+        () => imported(ann, sheet),
+        () => imported(ann, sheet),
+        () => log(ann, Climb { route: "C" }),
+      )
+    })
+
+    expect [one, other].sorted() == [(0, 2), (2, 0)]
+    expect downloaded(ann).map(row => row[2]).join("") is "ABC" | "CAB"
+  })
+}
+
+test "two imports of one sheet at once leave its five ascents" {
+  with_server(() => {
+    ann = climber("ann")
+    expect tasks.map_index(2, _ => imported(ann, sheet_s)).sorted() == [(0, 5), (5, 0)]
+    expect downloaded(ann).size == 5
+  })
+}
+
+test "whatever fails, an import adds all of its rows or none, and a retry adds the rest" {
+  with_server(() => {
+    ann = climber("ann")
+    reply = simulate(() => send_sheet(ann, sheet_s))
+    saved = downloaded(ann).size
+    expect saved == 5 or (saved == 0 and reply.end is not :status(200))
+    expect imported(ann, sheet_s) == (5 - saved, saved)
+  })
+}
+
+// The rows are sent about a thousand at a time.
+test "if the database refuses a long sheet's last row, none of the others stay" {
+  with_server(() => {
+    ann = climber("ann")
+    with db.Pool = db.new_pool(), db.Db = test_db.of_scene() {
+      _ = db.execute("alter table ascent add check (route <> '2499')")
+    }
+
+    expect send_sheet(ann, sheet_of(List.filled_by(2500, at => Climb { route: "{at}" }))).status()
+      == 400
+    expect downloaded(ann).is_empty()
+  })
+}
+
 // ## Taking turns
 
 // A simulated statement takes no time. This makes each one that reads ascents slow, whatever it is.
@@ -1365,6 +1503,32 @@ test "a pyramid that takes the database over a minute still arrives" {
     )
 
     expect status == 200
+  })
+}
+
+test "however slow a member's sheets are, they all arrive, and other members don't wait" {
+  options = each("", preview, none)
+  with_server(() => {
+    (ann, di) = (climber("ann"), coach("di"))
+    (_, statuses, waited) = tasks.all(
+      () => lock_ascents(1s),
+      () => {
+        wait(100ms)
+        tasks.map_index(40, _ => match options {
+          some(query_string) => send_sheet(ann, sheet_s, query_string).status()
+          none => ann.get("/ascents.csv").status()
+        })
+      },
+      () => {
+        wait(500ms)
+        began = Clock.now()
+        expect di.get("/climbers/ann/pyramid?system=french").status() == 404
+        Clock.now() - began
+      },
+    )
+
+    expect statuses.all(status => status == 200)
+    expect waited < 100ms
   })
 }
 
