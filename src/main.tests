@@ -1726,21 +1726,42 @@ fn rows_of(reply: Reply) -> List<Text> {
 data Member {
   name: Text,
   client: TestClient,
-  ids: List<Int> = [],
   climbs: List<Climb> = [],
   limits: Map<Text, model.Test> = Map(),
 }
 
 fn Member.log_any(edit self, edit rng: random.Rng) {
   climb = model.random_ascent(edit rng)
-  @ids.push(log(@client, climb))
+  _ = log(@client, climb)
   @climbs.push(climb)
 }
 
+fn Member.import_any(edit self, edit rng: random.Rng) {
+  sheet = model.random_sheet(edit rng, @climbs)
+  new = model.new_rows(@climbs, sheet)
+  is_preview = rng.below(4) == 0
+  expect imported(@client, sheet_of(sheet), if is_preview { preview } else { "" })
+    == (new.size, sheet.size - new.size)
+  if not is_preview { @climbs.extend(new) }
+  expect downloaded(@client) == @climbs
+    .sorted_by(climb => climb.date[..])
+    .map(climb => climb.cells().map(cell => "{cell.trim()}"))
+}
+
 fn Member.delete_any(edit self, edit rng: random.Rng) {
-  if @ids.is_empty() { return }
-  at = rng.below(@ids.size)
-  expect @client.delete("/ascents/{@ids.remove(at)}").status() == 204
+  if @climbs.is_empty() { return }
+
+  // An import's reply has no ids, so they come from the list, which has the latest first.
+  @climbs.sort_by(climb => climb.date[..])
+  at = rng.below(@climbs.size)
+  var page = @client.get("/ascents?limit=100"), place = @climbs.size - 1 - at
+  while place >= 100 {
+    page = @client.get("/ascents?limit=100&after={page.text_at("next")}")
+    place -= 100
+  }
+
+  id = page.int_at("items.{place}.id")
+  expect @client.delete("/ascents/{id}").status() == 204
   @climbs.remove(at)
 }
 
@@ -1800,7 +1821,7 @@ fn names_in(page: Reply) -> List<Text> {
 }
 
 // The coaches climb too, so a share may go either way between them.
-test "as members log, delete and share, each pyramid and refusal matches the full model" (
+test "as members log, import, delete and share, each pyramid and refusal matches the full model" (
   seed: u32,
 ) {
   set_time_limit(120s)
@@ -1815,13 +1836,14 @@ test "as members log, delete and share, each pyramid and refusal matches the ful
       for _ in 0..25 { member.log_any(edit rng) }
     }
 
-    for _ in 0..200 {
+    for _ in 0..220 {
       (actor, coach_name) = (rng.below(3), ["cy", "di"][rng.below(2)])
-      match rng.below(20) {
+      match rng.below(22) {
         0..=2 => members[actor].log_any(edit rng)
         3..=4 => members[actor].delete_any(edit rng)
         5..=8 => members[actor].share_any(coach_name, edit rng)
         9 => members[actor].stop_sharing(coach_name)
+        10..=11 => members[actor].import_any(edit rng)
         else => members[actor].look_at(members[rng.below(3)], edit rng)
       }
     }

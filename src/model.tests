@@ -43,6 +43,20 @@ pub fn expected_rows(log: [Climb], system: Str, tests: [Test]) -> List<Text> {
   rows
 }
 
+// Returns the rows that an import adds. Each logged ascent strikes out the first that it matches.
+pub fn new_rows(log: [Climb], sheet: [Climb]) -> List<Climb> {
+  var left = copy sheet
+  for logged in log {
+    if left.find_where(row => plainly(row) == plainly(logged)) is some(at) { _ = left.remove(at) }
+  }
+
+  left
+}
+
+fn plainly(climb: Climb) -> Climb {
+  Climb { ..climb, crag: plain(climb.crag), route: plain(climb.route) }
+}
+
 const systems: [Str] = ["french", "yds", "uiaa", "ewbank", "font", "hueco"]
 const ladders: Map<Text, List<PinnedGrade>> = Map.of(systems, name => ("{name}", ladder_of(name)))
 
@@ -191,6 +205,30 @@ pub fn random_ascent(edit rng: Rng) -> Climb {
     rests: rng.below(8) / 7,
     date: pick(edit rng, days),
   }
+}
+
+// Some of its rows are new. The others repeat a logged ascent or an earlier row, in any spelling.
+pub fn random_sheet(edit rng: Rng, log: [Climb]) -> List<Climb> {
+  var sheet = List<Climb>()
+  for _ in 0..rng.below(8) {
+    climb = match rng.below(3) {
+      0 if not log.is_empty() => pick(edit rng, log)
+      1 if not sheet.is_empty() => pick(edit rng, sheet)
+      else => random_ascent(edit rng)
+    }
+
+    crag = respelled(edit rng, crags, climb.crag)
+    sheet.push(Climb { ..climb, crag, route: respelled(edit rng, routes, climb.route) })
+  }
+
+  sheet
+}
+
+fn respelled(edit rng: Rng, names: [[Str]], name: Str) -> Text {
+  pick(
+    edit rng,
+    names.first_where(spellings => spellings.has(name)) else panic("it's a known name"),
+  )
 }
 
 pub data Asked { typed: Text, test: Test }
