@@ -18,7 +18,9 @@ import ./uploads
 pub fn add_routes(edit router: http.Router<Text>) {
   router.with(http.Options { cpu: 2s, time_limit: 3m }, group => {
     group.read("GET /ascents.csv", download)
-    group.with(http.Options { max_body: 10_000_000 }, large => {
+
+    // A body that's all commas is one row of ten million cells, which needs more than the default.
+    group.with(http.Options { max_body: 10_000_000, memory: 768 << 20 }, large => {
       large.write("POST /ascents.csv", import_sheet)
     })
   })

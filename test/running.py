@@ -11,11 +11,15 @@ MAX_ASCENTS = 50_000
 MAX_COMPARISONS = 50
 
 
-def call(method, path, token=None, body=None):
-    request = urllib.request.Request(os.environ["URL"] + path, method=method)
+def call(method, path, token=None, body=None, url=None):
+    """Sends bytes as a sheet, and any other body as JSON."""
+    request = urllib.request.Request((url or os.environ["URL"]) + path, method=method)
     if token:
         request.add_header("authorization", f"Bearer {token}")
-    if body is not None:
+    if isinstance(body, bytes):
+        request.add_header("content-type", "text/csv")
+        request.data = body
+    elif body is not None:
         request.add_header("content-type", "application/json")
         request.data = json.dumps(body).encode()
     try:
@@ -31,11 +35,12 @@ def ok(method, path, token=None, body=None):
     return text
 
 
-def start():
-    server = subprocess.Popen([os.environ["PROGRAM"]])
+def start(port=None):
+    port = str(port or os.environ["PORT"])
+    server = subprocess.Popen([os.environ["PROGRAM"]], env={**os.environ, "PORT": port})
     for _ in range(600):
         try:
-            ok("GET", "/healthz")
+            assert call("GET", "/healthz", url=f"http://127.0.0.1:{port}")[0] == 200
             return server
         except (OSError, AssertionError):
             time.sleep(0.1)
