@@ -16,7 +16,7 @@ import ./imports { Addition, Logged }
 import ./uploads
 
 pub fn add_routes(edit router: http.Router<Text>) {
-  router.with(http.Options { cpu: 2s, time_limit: 3m }, group => {
+  router.with(http.Options { cpu: 2s, time_limit: 5m }, group => {
     group.read("GET /ascents.csv", download)
 
     // A body that's all commas is one row of ten million cells, which needs more than the default.
@@ -58,7 +58,7 @@ fn import_sheet(climber: SignedIn<Text>, request: Request, body: http.TextBody) 
         added = if is_preview {
           db.snapshot(tx => plan(edit tx, climber, sheet).size)
         } else {
-          db.transaction(tx => add(edit tx, climber, sheet))
+          save(climber, sheet)
         }
 
         http.json(200, json.encode(Counts { added, skipped: sheet.size - added }))
@@ -88,6 +88,17 @@ fn plan(edit tx: Tx, climber: SignedIn<Text>, sheet: [Checked]) -> List<Addition
   additions = imports.additions(log, sheet.map(ascent => ascent.facts))
   ascents.check_room(log.size, additions.size)
   additions
+}
+
+// Postgres takes two long imports for a conflict even if they're to different logs, and each would
+// keep undoing the other. So all members' imports are saved one at a time.
+fn save(climber: SignedIn<Text>, sheet: [Checked]) -> Int {
+  slots.run_when_free(
+    "saving imports",
+    () => 1,
+    1m,
+    () => db.transaction(tx => add(edit tx, climber, sheet)),
+  ) else fail error.unavailable("too many imports are waiting to be saved")
 }
 
 // Returns how many were added.

@@ -83,6 +83,14 @@ def send_the_largest_bodies():
     assert send(cy, longest_rows) == counts(MAX_ASCENTS, 0)
 
 
+def import_as_several_members():
+    members = [join(f"member{n}", "climber") for n in range(6)]
+    sheet = sheet_of(range(MAX_ASCENTS))
+    with ThreadPoolExecutor(len(members)) as pool:
+        replies = list(pool.map(lambda token: send(token, sheet), members))
+    assert replies == [counts(MAX_ASCENTS, 0)] * len(members)
+
+
 def race_two_copies(other_url):
     """One copy has a member's sheets take turns, but between two only the database can."""
     di = join("di", "climber")
@@ -97,6 +105,7 @@ other_port = int(os.environ["PORT"]) + 1
 servers = [start()]
 try:
     download_the_longest_names()
+    import_as_several_members()
     fill_a_log()
     send_the_largest_bodies()
     servers.append(start(other_port))
