@@ -47,6 +47,11 @@ fn download(climber: SignedIn<Text>) -> http.Response {
 }
 
 fn import_sheet(climber: SignedIn<Text>, request: Request, body: http.TextBody) -> http.Response {
+  // Nothing is saved by a preview, or from a sheet that has a bad row.
+  claim before db.transaction(_) {
+    asks_for_preview(_) returned false and uploads.read(_, _) returned :good(_)
+  }
+
   is_preview = asks_for_preview(request)
   in_turn(climber, () => {
     // The rows are checked first, since a transaction can't wait that long between statements.
@@ -81,6 +86,16 @@ data Counts is Json { added: Int, skipped: Int }
 data NewRow is Row { id: Int, ascent: Checked, place_in_day: Int }
 
 fn plan(edit tx: Tx, climber: SignedIn<Text>, sheet: [Checked]) -> List<Addition> {
+  // The plan is for the log that this transaction read, and fits in it.
+  claim if succeeds {
+    any imports.additions(compared, facts) returned planned {
+      planned == result
+        and facts == sheet.map(ascent => ascent.facts)
+        and compared.size + result.size <= 50_000
+        and any db.Tx.all<Logged>(_, _) returned rows { rows == compared }
+    }
+  }
+
   log = tx.all<Logged>("""
     select route_key, discipline, outdoors, system, grade, style, falls, rests, date, place_in_day
     from {access.own_ascents(climber)}
@@ -101,8 +116,26 @@ fn save(climber: SignedIn<Text>, sheet: [Checked]) -> Int {
   ) else fail error.unavailable("too many imports are waiting to be saved")
 }
 
+spec fn are_rows_for(rows: [NewRow], additions: [Addition], sheet: [Checked]) -> Bool {
+  rows.size == additions.size and every at, new in additions {
+    new.at < sheet.size
+      and rows[at].ascent == sheet[new.at]
+      and rows[at].place_in_day == new.place_in_day
+  }
+}
+
 // Returns how many were added.
 fn add(edit tx: Tx, climber: SignedIn<Text>, sheet: [Checked]) -> Int {
+  claim before db.Tx.insert_all<access.Ascents, sql.OneOwner, NewRow>(_, _, items, _) {
+    any plan(_, _, planned) returned additions {
+      planned == sheet and are_rows_for(items, additions, sheet)
+    }
+  }
+
+  claim if succeeds {
+    db.Tx.insert_all<access.Ascents, sql.OneOwner, NewRow>(_, _, _, _) called
+  }
+
   rows = plan(edit tx, climber, sheet).map(new => {
     NewRow { id: ascents.new_id(), ascent: sheet[new.at], place_in_day: new.place_in_day }
   })
