@@ -1,7 +1,7 @@
 # Notes
 
 ## Open questions about the spec
-None.
+- **Should a download always be small enough to import?** We say no, as the ticket allows. A full log whose crag's and route's names average over about 150 bytes together downloads as more than 10,000,000 bytes, and has to be split to be imported. It should be cut between days, or a lap in the second part could be skipped as a match for one in the first.
 
 ## Rules that must always hold
 1. A route counts once in my pyramid, at the date of my first clean ascent of it.
@@ -44,6 +44,12 @@ None.
 - `not like` counts toward the limit on `like`. A share that was saved beyond a condition's limits goes on working, but can't be given again.
 - An imported row matches a logged ascent if they're of one route and every other field is equal. Each logged ascent causes one matching row to be skipped, earliest row first.
 - New rows count as logged in the sheet's order, after everything that's already in the log.
+- A download begins with a byte-order mark, and its lines end in CRLF. It puts a `'` before an `=`, `+`, `-` or `@`, or its full-width form, that starts a name or follows a comma, a semicolon, a tab or a line break in one, even with quotes in between. An import takes off only a `'` that's in such a place, so "'96 Special" keeps its own.
+- A sheet can't be read at all if it isn't UTF-8, has a quote that isn't closed or is in the middle of an unquoted cell, or has a lone CR outside quotes. Its `content-type` isn't checked, as a JSON body's isn't.
+- A row is empty if its cells have only spaces, however many cells it has. A bad row is listed once, for the first fault that's found in it.
+- `falls` and `rests` are written in a sheet as in JSON, so 2.0 is 2, and 02 is refused.
+- An import ignores `idempotency-key`, since sending it again adds nothing.
+- Each copy of the server imports, previews or downloads one of a member's sheets at once. Their others wait, and get 429 after two minutes. It saves one import at a time among all members, and one that has waited a minute for that gets 503. So does one that keeps conflicting with other writes. Nothing is added then.
 
 ### Settled by the owner
 - The first clean ascent is found in the whole log, and the condition is then asked about that one. So a route sent in 2024 and repeated in 2026 isn't in "since 2026".
