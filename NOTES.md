@@ -1,7 +1,7 @@
 # Notes
 
 ## Open questions about the spec
-- **Should a download always be small enough to import?** We say no, as the ticket allows. A full log whose crag's and route's names average over about 150 bytes together downloads as more than 10,000,000 bytes, and has to be split to be imported. It should be cut between days, or a lap in the second part could be skipped as a match for one in the first.
+- **Should a coach's `left_out` count the routes that the share leaves out?** We say no. The ticket counts every sent route, but that would tell a coach how many are kept from them, and rule 7 outranks it. So under a share with a condition, all three numbers cover just the routes that it accepts, and can add up to less than the climber's own. Under a share with no condition, the coach gets the climber's numbers.
 
 ## Rules that must always hold
 1. A route counts once in my pyramid, at the date of my first clean ascent of it.
@@ -20,6 +20,8 @@
 14. An imported ascent counts just as if I had logged it by itself.
 15. Nobody else can download my log, even if I share with them, and a spreadsheet runs none of its cells as a formula.
 16. Neither importing nor downloading a full log times out, on a server that's otherwise idle.
+17. No route is in more than one of a pyramid's `routes`, `by_system` and `by_condition`.
+18. Picking another system or typing another condition never changes the sum of those three.
 
 ## Other rules
 - Two ascents are of one route if their crag's and route's names match, whatever their case, spacing, accents on Latin letters, invisible characters, or kind of apostrophe, double quote or dash. Names are shown as they were typed. A boulder and a roped climb are never one route.
@@ -28,7 +30,7 @@
 - Of two clean ascents of a route on one day, the first is the one that was logged first.
 - A route has the grade of its first clean ascent, even if a later ascent gives another.
 - An ascent with falls or rests is logged whatever its style, even as a redpoint.
-- A pyramid in a roped system leaves out boulders, and one in a bouldering system leaves out roped climbs.
+- A pyramid in a roped system leaves out boulders, and one in a bouldering system leaves out roped climbs. Its JSON counts those sent routes in `left_out.by_system`, whatever the typed condition says of them, and the others that the typed condition rejects in `left_out.by_condition`.
 - A pyramid runs from the hardest grade that counts down to the easiest, and keeps the empty grades between them.
 - A grade that spans two of another system's converts to the easier.
 - An ascent's id is random. Those that the first release saved keep the ids that they got from one counter, so a coach's condition can't test `id`. A share's own condition can.
@@ -65,3 +67,4 @@
 - Accounts have no quota.
 - A text on the left of `like` may be no longer than a name.
 - `contains` has no limit of its own, and a pyramid is allowed three minutes instead.
+- A download needn't be small enough to import. A larger one is cut between days.
