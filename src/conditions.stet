@@ -54,14 +54,35 @@ fn Condition.filter(self) -> Filter {
 }
 
 // Fails with 400 if the condition isn't valid, as when it names a field that the log doesn't have.
-pub fn Condition.check(self, view: View) { _ = query_for(view, self) }
+pub fn Condition.check(self, view: View) { _ = query_for(view, [], self) }
 
-// Returns the ids of the view's ascents that pass both its limit and `condition`. It fails as
-// `check` does.
-pub fn accepted_ids(edit tx: Tx, view: View, condition: Condition) -> Set<Int> {
-  // The limit is the table's own rule, so that no condition can widen it.
+// Returns the ids of the view's ascents that don't pass its limit.
+pub fn hidden_ids(edit tx: Tx, view: View) -> Set<Int> {
+  claim before describe(described, _, rule) {
+    identical(described, view) and identical(rule, view.limit.filter())
+  }
+
+  claim never uses db_query.table except [describe]
+
+  claim if succeeds and not view.limit.formula.is_empty() {
+    db_query.build returned _ and any db.Tx.all<Int>(_, _) returned ids {
+      every id: Int { result.has(id) == ids.has(id) }
+    }
+  }
+
+  if view.limit.formula.is_empty() { return Set() }
+  limit = view.limit.filter()
+  query = db_query.build("ascents", filters.everything(), [], _ => describe(view, [], limit))
+  Set.of(
+    tx.all<Int>("select id from {view.ascents} except select id from {query.rows<Accepted>()}")
+  )
+}
+
+// Returns the ids of the view's ascents that aren't `hidden`, and pass `condition`. It doesn't try
+// the view's limit again, since that can take most of a minute. It fails as `check` does.
+pub fn accepted_ids(edit tx: Tx, view: View, hidden: [Int], condition: Condition) -> Set<Int> {
   claim before db_query.build(_, filter, _, _, _) { identical(filter, condition.filter()) }
-  claim before describe(described) { identical(described, view) }
+  claim before describe(described, skipped, _) { identical(described, view) and skipped == hidden }
   claim never uses db_query.table except [describe]
 
   claim if succeeds {
@@ -70,7 +91,7 @@ pub fn accepted_ids(edit tx: Tx, view: View, condition: Condition) -> Set<Int> {
     }
   }
 
-  Set.of(tx.all<Int>("select id from {query_for(view, condition).rows<Accepted>()}"))
+  Set.of(tx.all<Int>("select id from {query_for(view, hidden, condition).rows<Accepted>()}"))
 }
 
 // On a full log, the library's default of 500 comparisons can hold a connection for 15 seconds.
@@ -80,10 +101,11 @@ const limits = db_query.Limits { max_terms: 50 }
 // condition, which was checked by the limits of the day on which it was shared.
 const max_likes = 2
 
-fn query_for(view: View, condition: Condition) -> db_query.Query {
+fn query_for(view: View, hidden: [Int], condition: Condition) -> db_query.Query {
   filter = condition.filter()
   check_likes(filter)
-  query = db_query.build("ascents", filter, [], _ => describe(view), limits)
+  query =
+    db_query.build("ascents", filter, [], _ => describe(view, hidden, filters.everything()), limits)
 
   // The first release's ids came from a counter, so their gaps show what a share leaves out. The
   // library can't hide the field, since it's the table's key.
@@ -137,13 +159,14 @@ data Fields is Row {
   date: Date,
 }
 
-fn describe(view: View) -> db_query.Table {
-  claim if succeeds { identical(result.rule, view.limit.filter()) }
+fn describe(view: View, skipped: [Int], rule: Filter) -> db_query.Table {
+  claim if succeeds { identical(result.rule, rule) }
 
+  // Postgres hashes this subquery. With `<> all`, a plan that's reused would scan it for each row.
   rows: sql.Rows<Fields> = """
     select id, crag, crag_folded, route, route_folded, discipline, outdoors, system,
       system || ' ' || grade as grade, style, falls, rests, date
-    from {view.ascents}
+    from {view.ascents} where id not in (select unnest({skipped}::bigint[]))
     """
 
   db_query.table(
@@ -161,7 +184,7 @@ fn describe(view: View) -> db_query.Table {
       column("rests", :int),
       column("date", :date),
     ],
-    rule: view.limit.filter(),
+    rule,
   )
 }
 

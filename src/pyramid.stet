@@ -5,8 +5,12 @@ import time { Date }
 import ./climbs { Style }
 import ./grades { Grade, System }
 
+// An ascent is hidden if the viewer's share leaves it out. Otherwise it's wanted or rejected by the
+// condition that they typed.
+pub type Verdict = wanted | rejected | hidden
+
 // One ascent in a log. Of two on one day, the one that was logged first has the lower
-// `place_in_day`. `is_wanted` says whether the pyramid's condition accepts it.
+// `place_in_day`.
 pub data Entry {
   route_key: Text,
   grade: Grade,
@@ -15,7 +19,7 @@ pub data Entry {
   rests: Int,
   date: Date,
   place_in_day: Int,
-  is_wanted: Bool,
+  verdict: Verdict,
 }
 
 // All that a pyramid shows of an ascent that counts.
@@ -49,7 +53,9 @@ spec fn is_first_clean(log: [Entry], at: Int) -> Bool {
   }
 }
 
-spec fn counts(log: [Entry], at: Int) -> Bool { is_first_clean(log, at) and log[at].is_wanted }
+spec fn counts(log: [Entry], at: Int) -> Bool {
+  is_first_clean(log, at) and log[at].verdict == :wanted
+}
 
 spec fn counted(log: [Entry]) -> [Entry] {
   range_list(0, log.size).filter(at => counts(log, at)).map(at => log[at])
@@ -92,7 +98,7 @@ pub proof fn no_route_counts_twice(log: [Entry], one: Size, another: Size) {
 
 pub proof fn falls_rests_and_rejected_ascents_never_count(log: [Entry], at: Size) {
   require at < log.size
-  require log[at].falls > 0 or log[at].rests > 0 or not log[at].is_wanted
+  require log[at].falls > 0 or log[at].rests > 0 or log[at].verdict != :wanted
 
   claim not counts(log, at)
 }
@@ -179,7 +185,7 @@ fn first_sends(log: [Entry]) -> List<Entry> {
   firsts = first_clean_by_route(log)
   var sends = List<Entry>()
   for at, entry in log {
-    if entry.is_wanted and firsts.get(entry.route_key) == at { sends.push(entry) }
+    if entry.verdict is :wanted and firsts.get(entry.route_key) == at { sends.push(entry) }
   }
 
   sends

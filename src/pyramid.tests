@@ -7,7 +7,7 @@ fn sent(route: Str, name: Str, date: Str, system: System = :french) -> Entry {
     rests: 0,
     date: Date.parse(date) else panic("the test names a real date"),
     place_in_day: 1,
-    is_wanted: true,
+    verdict: :wanted,
   }
 }
 
@@ -61,6 +61,6 @@ test "falls, rests and attempts never count" {
 }
 
 test "a repeat doesn't stand in for a first ascent that isn't wanted" {
-  first = Entry { ..sent("a", "6a", "2024-01-01"), is_wanted: false }
+  first = Entry { ..sent("a", "6a", "2024-01-01"), verdict: each(Verdict.rejected, :hidden) }
   expect drawn([first, sent("a", "6a", "2026-01-01")]) == ""
 }

@@ -69,10 +69,16 @@ fn in_turn(member: SignedIn<Text>, build: marks.Snapshot<Tx, Report, error.Error
     else fail error.new(429, "too many of your pyramids are being built", code: "too_many")
 }
 
-spec fn are_entries_of(entries: [Entry], rows: [Logged], accepted: Set<Int>) -> Bool {
+spec fn are_entries_of(
+  entries: [Entry],
+  rows: [Logged],
+  hidden: Set<Int>,
+  accepted: Set<Int>,
+) -> Bool {
   entries.size == rows.size and every at, row in rows {
     entry = entries[at]
-    entry.is_wanted == accepted.has(row.id)
+    (entry.verdict == :hidden) == hidden.has(row.id)
+      and (entry.verdict == :wanted) == (accepted.has(row.id) and not hidden.has(row.id))
       and entry.route_key == row.route_key
       and entry.grade == row.system.grade_named(row.grade)
       and (entry.style, entry.falls, entry.rests) == (row.style, row.falls, row.rests)
@@ -92,16 +98,23 @@ spec fn shows(shown: Report, levels: [Level]) -> Bool {
 }
 
 fn report(edit tx: Tx, view: View, choices: Choices) -> Report {
-  // The pyramid is of all the rows that were read, and wants just those that the database accepted,
-  // under this view's limit and the condition that was typed.
+  // The pyramid is of all the rows that were read. It hides those that the database found outside
+  // this view's limit, and of the rest it wants just those that passed the condition that was
+  // typed.
   claim before pyramid.build(entries, system) {
     system == choices.system and any conditions.read(typed, read_in, _) returned wanted {
       typed == choices.condition
         and read_in == system
-        and any conditions.accepted_ids(_, viewed, asked) returned ids {
-          identical(viewed, view)
-            and asked == wanted
-            and any db.Tx.all<Logged>(_, _) returned rows { are_entries_of(entries, rows, ids) }
+        and any conditions.hidden_ids(_, limited) returned outside {
+          identical(limited, view)
+            and any conditions.accepted_ids(_, viewed, skipped, asked) returned ids {
+              identical(viewed, view)
+                and skipped == outside.keys()
+                and asked == wanted
+                and any db.Tx.all<Logged>(_, _) returned rows {
+                  are_entries_of(entries, rows, outside, ids)
+                }
+            }
         }
     }
   }
@@ -119,9 +132,11 @@ fn report(edit tx: Tx, view: View, choices: Choices) -> Report {
   }
 
   condition = conditions.read(choices.condition, choices.system, Clock.now())
-  wanted = conditions.accepted_ids(edit tx, view, condition)
+  condition.check(view)  // A refusal shouldn't wait for a slow share.
+  hidden = conditions.hidden_ids(edit tx, view)
+  accepted = conditions.accepted_ids(edit tx, view, hidden.keys(), condition)
   log = tx.all<Logged>("select * from {view.ascents}")
-  levels = pyramid.build(log.map(logged => logged.entry(wanted.has(logged.id))), choices.system)
+  levels = pyramid.build(log.map(logged => logged.entry(hidden, accepted)), choices.system)
   Report {
     system: choices.system,
     condition: condition.formula,
@@ -156,7 +171,7 @@ data Logged is Row {
   place_in_day: Int,
 }
 
-fn Logged.entry(self, is_wanted: Bool) -> Entry {
+fn Logged.entry(self, hidden: Set<Int>, accepted: Set<Int>) -> Entry {
   Entry {
     route_key: @route_key,
     grade: @system.grade_named(@grade) else panic("a grade is checked before it's saved"),
@@ -165,6 +180,12 @@ fn Logged.entry(self, is_wanted: Bool) -> Entry {
     rests: @rests,
     date: @date,
     place_in_day: @place_in_day,
-    is_wanted,
+    verdict: if hidden.has(@id) {
+      :hidden
+    } else if accepted.has(@id) {
+      :wanted
+    } else {
+      :rejected
+    },
   }
 }

@@ -4,7 +4,7 @@ part of pyramid
 // This is `counts` without positions, which shift when other routes are taken out of a log.
 spec fn counts_between(before: [Entry], entry: Entry, after: [Entry]) -> Bool {
   was_clean(entry)
-    and entry.is_wanted
+    and entry.verdict == :wanted
     and every other in before {
       if was_clean(other) and other.route_key == entry.route_key { is_earlier(entry, other) }
     }
