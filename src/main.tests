@@ -179,7 +179,7 @@ test "a pyramid has a climber's own sends, in the system that they pick" {
   with_server(() => {
     (ann, bo) = (climber("ann"), climber("bo"))
     expect ann.get("/pyramid?system=yds").body
-      == `{"system":"yds","condition":"","routes":0,"levels":[]}`
+      == `{"system":"yds","condition":"","routes":0,"left_out":{"by_system":0,"by_condition":0},"levels":[]}`
 
     _ = log(ann, Climb { route: "A", grade: "6b" })
     _ = log(ann, Climb { route: "B", system: "yds", grade: "5.10a" })
@@ -607,6 +607,22 @@ test "a coach's reply has the share that it was built under, and a climber's own
   })
 }
 
+test "a coach who looks as a hidden route is logged isn't told of it" {
+  with_server(() => {
+    (ann, cy) = (climber("ann"), coach("cy"))
+    _ = log(ann, Climb { route: "A" })
+    _ = share_only(ann, "outdoors")
+    (_, totals) = simulate(only: [], () => {
+      tasks.all(
+        () => log(ann, Climb { route: "B", outdoors: false }),
+        () => List.filled_by(3, _ => anns_totals(cy, "")),
+      )
+    })
+
+    expect totals.all(seen => seen == (1, 0, 0))
+  })
+}
+
 test "a coach who looks as a share changes is told which one their pyramid is of" {
   with_server(() => {
     (ann, cy) = (climber("ann"), coach("cy"))
@@ -622,6 +638,7 @@ test "a coach who looks as a share changes is told which one their pyramid is of
     for reply in replies[1..] {
       seen = "{reply.text_at("share.condition")}: {drawn(reply)}"
       expect seen is "outdoors: 6a:1" | "not outdoors: 7a:1"
+      expect totals_in(reply) == (1, 0, 0)
     }
   })
 }
@@ -1428,6 +1445,121 @@ test "if the database refuses a long sheet's last row, none of the others stay" 
   })
 }
 
+// ## What a pyramid leaves out
+
+const mixed_sheet = """
+  date,crag,route,discipline,outdoors,system,grade,style,falls,rests
+  2025-06-01,Céüse,Berlin,sport,true,french,7c,redpoint,0,0
+  2026-06-01,Ceuse,berlin,sport,true,french,7c,redpoint,0,0
+  2026-04-04,Siurana,Mandragora,sport,true,french,7b+,top_rope,0,0
+  2026-06-06,Siurana,Mandragora,sport,true,french,7b+,redpoint,0,0
+  2026-05-02,Smith Rock,Heinous Cling,sport,true,yds,5.12a,flash,0,0
+  2026-05-03,Smith Rock,Chain Reaction,sport,true,yds,5.12c,redpoint,2,0
+  2026-05-04,Bishop,High Plains Drifter,boulder,true,hueco,V7,redpoint,0,0
+  2026-05-05,Bishop,High Plains Drifter,boulder,true,hueco,V7,redpoint,0,0
+  2025-11-20,The Depot,Pink,boulder,false,font,6B,flash,0,0
+  2026-05-06,Bishop,The Mandala,boulder,true,hueco,V12,attempt,0,0
+  """
+
+fn climber_with_mixed_log(name: Str) -> TestClient {
+  client = climber(name)
+  expect imported(client, mixed_sheet) == (10, 0)
+  client
+}
+
+// Returns a pyramid's `routes`, `by_system` and `by_condition`.
+fn totals_in(reply: Reply) -> (Int, Int, Int) {
+  (
+    reply.int_at("routes"),
+    reply.int_at("left_out.by_system"),
+    reply.int_at("left_out.by_condition"),
+  )
+}
+
+fn own_totals(client: TestClient, condition: Str, system: Str = "french") -> (Int, Int, Int) {
+  totals_in(client.get("/pyramid{query(condition, system)}"))
+}
+
+fn anns_totals(client: TestClient, condition: Str, system: Str = "french") -> (Int, Int, Int) {
+  totals_in(client.get("/climbers/ann/pyramid{query(condition, system)}"))
+}
+
+test "a pyramid says how many sent routes its system can't show" {
+  with_server(() => {
+    ann = climber("ann")
+    expect own_totals(ann, "") == (0, 0, 0)
+    _ = imported(ann, mixed_sheet)
+    expect own_totals(ann, "") == (3, 2, 0)
+    expect own_totals(ann, "", "font") == (2, 3, 0)
+  })
+}
+
+test "of the other sent routes, a pyramid says how many its condition rejects" {
+  with_server(() => {
+    ann = climber_with_mixed_log("ann")
+    expect own_totals(ann, "since 2026") == (2, 2, 1)
+    expect own_totals(ann, "since 2026", "hueco") == (1, 3, 1)
+    expect own_totals(ann, "redpoints") == (1, 2, 2)
+    expect own_totals(ann, "boulders") == (0, 2, 3) and pyramid_of(ann, "boulders") == ""
+    expect own_totals(ann, `grade >= "5.12c"`, "yds") == (2, 2, 1)
+    expect own_totals(ann, "falls > 0", "yds") == (0, 2, 3)
+  })
+}
+
+test "what's left out follows the log, as a first ascent is deleted and a project is sent" {
+  with_server(() => {
+    ann = climber_with_mixed_log("ann")
+    oldest = ann.get("/ascents").int_at("items.9.id")  // Berlin, in 2025
+    expect ann.delete("/ascents/{oldest}").status() == 204
+    expect own_totals(ann, "since 2026") == (3, 2, 0)
+
+    _ = log(ann, Climb {
+      crag: "Bishop",
+      route: "The Mandala",
+      discipline: "boulder",
+      system: "hueco",
+      grade: "V12",
+      date: "2026-05-07",
+    })
+
+    expect own_totals(ann, "since 2026") == (3, 3, 0)
+  })
+}
+
+test "a coach is told what's left out too, and nobody's sheet has it" {
+  with_server(() => {
+    (ann, cy) = (climber_with_mixed_log("ann"), coach("cy"))
+    _ = share(ann, "cy")
+    expect anns_totals(cy, "since 2026") == (2, 2, 1)
+    for (client, path) in [(ann, "/pyramid.csv"), (cy, "/climbers/ann/pyramid.csv")] {
+      expect cells(client.get("{path}{query("since 2026")}")) == [
+        "Grade (french)|Routes|Latest first send",
+        "7b+|1|2026-04-04",
+        "7b|0|",
+        "7a+|1|2026-05-02",
+      ]
+    }
+  })
+}
+
+test "a route that a share leaves out is in none of its coach's numbers" {
+  with_server(() => {
+    (ann, cy) = (climber_with_mixed_log("ann"), coach("cy"))
+
+    // This hides Pink, and Berlin too, though it accepts Berlin's repeat.
+    _ = share_only(ann, "since 2026")
+    expect anns_totals(cy, "") == (2, 1, 0)
+    expect anns_totals(cy, "", "font") == (1, 2, 0)
+    expect anns_totals(cy, "flashes") == (1, 1, 1)
+    expect anns_totals(cy, "before 2026") == (0, 1, 2)
+
+    // A test of grade is false of boulders, whichever system the coach picks.
+    _ = ann.post("/shares", `{"coach":"cy","condition":"grade < '7c'","system":"french"}`)
+    expect anns_totals(cy, "", "yds") == (2, 0, 0)
+    expect anns_totals(cy, "", "hueco") == (0, 2, 0)
+  })
+}
+
 // ## Taking turns
 
 // A simulated statement takes no time. This makes each one that reads ascents slow, whatever it is.
@@ -1572,8 +1704,8 @@ test "a coach can't tell that their share leaves out a route" {
     // When ids came from a counter, they gave the route away, both here and by `id = 1`.
     _ = log(cy, Climb { route: "A" })
     _ = send_sheet(cy, sheet_of([hidden]))
-    probes = ["", "id = 1", `route = "Pink"`]
-    worlds.also_get(probes.map(condition => "/climbers/ann/pyramid{query(condition)}"))
+    probes = [query(""), query("id = 1"), query(`route = "Pink"`), query("", "font")]
+    worlds.also_get(probes.map(choices => "/climbers/ann/pyramid{choices}"))
   })
 }
 

@@ -1,6 +1,7 @@
 // Which ascents count, and how they stack up.
 part proofs/pyramid
 
+import json { Json }
 import time { Date }
 import ./climbs { Style }
 import ./grades { Grade, System }
@@ -30,6 +31,13 @@ fn Entry.send(self) -> Send { Send { grade: @grade, date: @date } }
 // `latest` is the day on which the newest of these routes was first sent.
 pub data Level { grade: Grade, routes: Int, latest: Date? }
 
+// The numbers of sent routes that are in no level. A hidden route is in neither, or they would give
+// it away.
+pub data LeftOut { by_system: Int, by_condition: Int }
+pub LeftOut is Json
+
+pub data Pyramid { levels: List<Level>, left_out: LeftOut }
+
 // ## The rules
 
 spec fn was_clean(entry: Entry) -> Bool {
@@ -57,8 +65,12 @@ spec fn counts(log: [Entry], at: Int) -> Bool {
   is_first_clean(log, at) and log[at].verdict == :wanted
 }
 
+spec fn first_cleans(log: [Entry]) -> [Entry] {
+  range_list(0, log.size).filter(at => is_first_clean(log, at)).map(at => log[at])
+}
+
 spec fn counted(log: [Entry]) -> [Entry] {
-  range_list(0, log.size).filter(at => counts(log, at)).map(at => log[at])
+  first_cleans(log).filter(entry => entry.verdict == :wanted)
 }
 
 spec fn sends_in(log: [Entry]) -> [Send] { counted(log).map(entry => entry.send()) }
@@ -108,7 +120,7 @@ spec fn without(log: [Entry], routes: [Text]) -> [Entry] {
 }
 
 // Take any routes that don't count, such as those that a share leaves out. Adding, changing or
-// removing their ascents makes no difference to the pyramid.
+// removing their ascents makes no difference to the levels.
 pub proof fn routes_that_dont_count_leave_no_trace(
   log: [Entry],
   other: [Entry],
@@ -119,7 +131,7 @@ pub proof fn routes_that_dont_count_leave_no_trace(
   require every send in counted(log) { not hidden.has(send.route_key) }
   require every send in counted(other) { not hidden.has(send.route_key) }
 
-  claim build(log, system) == build(other, system)
+  claim build(log, system).levels == build(other, system).levels
 
   each_route_is_judged_alone(log, hidden)
   each_route_is_judged_alone(other, hidden)
@@ -152,18 +164,34 @@ pub proof fn only_the_order_of_places_matters(log: [Entry], other: [Entry], syst
 
 // Returns a level for each grade from the hardest that was sent down to the easiest. `log` has to
 // include the ascents that aren't wanted, or a repeat could pass for a first ascent.
-pub fn build(log: [Entry], system: System) -> List<Level> {
-  claim every level in result {
+pub fn build(log: [Entry], system: System) -> Pyramid {
+  claim every level in result.levels {
     level.grade.system == system and describes(level, sends_in(log))
   }
 
-  claim has_level_for_each(result, sends_in(log), system)
-  claim is_hardest_first(result) and has_no_empty_end(result)
+  claim has_level_for_each(result.levels, sends_in(log), system)
+  claim is_hardest_first(result.levels) and has_no_empty_end(result.levels)
 
-  stack(first_sends(log).map(entry => entry.send()), system)
+  firsts = first_sends(log)
+  sends = firsts.filter(entry => entry.verdict is :wanted).map(entry => entry.send())
+  Pyramid { levels: stack(sends, system), left_out: left_out_of(firsts, system) }
 }
 
-// This isn't given the rest of the log, so nothing else can show in a pyramid.
+fn left_out_of(firsts: [Entry], system: System) -> LeftOut {
+  var by_system = 0, by_condition = 0
+  for entry in firsts {
+    if entry.verdict is :hidden { continue }
+    if entry.grade.system.family != system.family {
+      by_system += 1
+    } else if entry.verdict is :rejected {
+      by_condition += 1
+    }
+  }
+
+  LeftOut { by_system, by_condition }
+}
+
+// This isn't given the rest of the log, so nothing else can show in the levels.
 fn stack(sends: [Send], system: System) -> List<Level> {
   claim every level in result { level.grade.system == system and describes(level, sends) }
   claim has_level_for_each(result, sends, system)
@@ -180,12 +208,12 @@ fn stack(sends: [Send], system: System) -> List<Level> {
 }
 
 fn first_sends(log: [Entry]) -> List<Entry> {
-  claim result == counted(log)
+  claim result == first_cleans(log)
 
   firsts = first_clean_by_route(log)
   var sends = List<Entry>()
   for at, entry in log {
-    if entry.verdict is :wanted and firsts.get(entry.route_key) == at { sends.push(entry) }
+    if firsts.get(entry.route_key) == at { sends.push(entry) }
   }
 
   sends

@@ -14,7 +14,7 @@ import ./access { View }
 import ./climbs { Style }
 import ./conditions { Condition }
 import ./grades { System }
-import ./pyramid { Entry, Level }
+import ./pyramid { Entry, LeftOut, Pyramid }
 
 pub fn add_routes(edit router: http.Router<Text>) {
   // A full log takes a third of the default CPU time, which leaves too little on a slow machine.
@@ -36,6 +36,7 @@ data Report is Json {
   condition: Text,
   share: Condition?,
   routes: Int,
+  left_out: LeftOut,
   levels: List<ReportLine>,
 }
 
@@ -86,8 +87,10 @@ spec fn are_entries_of(
   }
 }
 
-spec fn shows(shown: Report, levels: [Level]) -> Bool {
+spec fn shows(shown: Report, built: Pyramid) -> Bool {
+  levels = built.levels
   shown.routes == levels.sum(level => level.routes)
+    and shown.left_out == built.left_out
     and shown.levels.size == levels.size
     and every at, line in shown.levels {
       level = levels[at]
@@ -136,12 +139,14 @@ fn report(edit tx: Tx, view: View, choices: Choices) -> Report {
   hidden = conditions.hidden_ids(edit tx, view)
   accepted = conditions.accepted_ids(edit tx, view, hidden.keys(), condition)
   log = tx.all<Logged>("select * from {view.ascents}")
-  levels = pyramid.build(log.map(logged => logged.entry(hidden, accepted)), choices.system)
+  Pyramid { levels, left_out } =
+    pyramid.build(log.map(logged => logged.entry(hidden, accepted)), choices.system)
   Report {
     system: choices.system,
     condition: condition.formula,
     share: if view.is_own { none } else { view.limit },
     routes: levels.sum(level => level.routes),
+    left_out,
     levels: levels.map(level => {
       ReportLine { grade: level.grade.name(), routes: level.routes, latest: level.latest }
     }),
