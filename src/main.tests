@@ -1918,14 +1918,12 @@ fn Member.look_at(self, owner: Member, edit rng: random.Rng) {
   path = if is_own { "/pyramid" } else { "/climbers/{owner.name}/pyramid" }
   choices = query(asked.typed, system)
   (reply, sheet) = (@client.get("{path}{choices}"), @client.get("{path}.csv{choices}"))
-  var tests: List<model.Test> = [asked.test]
+  var limit: model.Test = :all([])
   if not is_own {
     limit = owner.limits.get(@name) else {
       expect reply.status() == 404 and sheet.status() == 404
       return
     }
-
-    tests.push(limit)
   }
 
   if asked.has_too_many_likes() {
@@ -1933,9 +1931,10 @@ fn Member.look_at(self, owner: Member, edit rng: random.Rng) {
     return
   }
 
-  expected = model.expected_rows(owner.climbs, system, tests)
+  expected = model.expected_rows(owner.climbs, system, [asked.test, limit])
   expect rows_of(reply) == expected
   expect cells(sheet)[1..] == expected
+  expect totals_in(reply) == model.expected_totals(owner.climbs, system, limit, asked.test)
 
   listed = json.decode<ListedShares>(@client.get("/climbers").body).items
   given = if is_own { none } else { listed.first_where(item => item.name == owner.name) }

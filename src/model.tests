@@ -20,8 +20,9 @@ pub data Climb is Json {
 
 // ## The rules
 
-// Returns a sheet's rows, as in "6a|2|2026-06-01". `log` is in the order in which it was logged.
-pub fn expected_rows(log: [Climb], system: Str, tests: [Test]) -> List<Text> {
+// Returns the first clean ascents that pass the tests. `log` is in the order in which it was
+// logged.
+fn sends_that_pass(log: [Climb], tests: [Test]) -> List<Climb> {
   var seen = Set<(Bool, Text, Text)>(), sends = List<Climb>()
   for climb in log.sorted_by(climb => climb.date[..]) {
     if climb.falls > 0 or climb.rests > 0 or climb.style == "attempt" { continue }
@@ -29,6 +30,12 @@ pub fn expected_rows(log: [Climb], system: Str, tests: [Test]) -> List<Text> {
     if is_first and tests.all(test => test.accepts(climb)) { sends.push(climb) }
   }
 
+  sends
+}
+
+// Returns a sheet's rows, as in "6a|2|2026-06-01".
+pub fn expected_rows(log: [Climb], system: Str, tests: [Test]) -> List<Text> {
+  sends = sends_that_pass(log, tests)
   var rows = List<Text>(), empty_rows = List<Text>()
   for at, grade in reverse ladder_of(system) {
     dates = sends.filter(climb => rank_in(system, climb) == at).map(climb => climb.date).sorted()
@@ -41,6 +48,14 @@ pub fn expected_rows(log: [Climb], system: Str, tests: [Test]) -> List<Text> {
   }
 
   rows
+}
+
+// Returns `routes`, `by_system` and `by_condition`, for a viewer whose share has that limit.
+pub fn expected_totals(log: [Climb], system: Str, limit: Test, asked: Test) -> (Int, Int, Int) {
+  sends = sends_that_pass(log, [limit])
+  shown = sends.filter(climb => (climb.discipline == "boulder") == (system is "font" | "hueco"))
+  accepted = shown.count(climb => asked.accepts(climb))
+  (accepted, sends.size - shown.size, shown.size - accepted)
 }
 
 // Returns the rows that an import adds. Each logged ascent strikes out the first that it matches.

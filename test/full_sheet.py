@@ -5,7 +5,7 @@ import os
 import time
 from concurrent.futures import ThreadPoolExecutor
 
-from running import MAX_ASCENTS, call, count_routes, fill_log, join, ok, start
+from running import MAX_ASCENTS, call, count_routes, fill_log, join, ok, start, totals
 
 MAX_BYTES = 10_000_000
 HEADER = "date,crag,route,discipline,outdoors,system,grade,style,falls,rests\n"
@@ -64,6 +64,22 @@ def fill_a_log():
     assert count_routes(bo, "") == MAX_ASCENTS
 
 
+def count_what_a_full_log_leaves_out():
+    eve, flo = join("eve", "climber"), join("flo", "coach")
+    sends = [("2025", "sport", "french")] * 30_000 + [("2026", "sport", "french")] * 15_000
+    sends += [("2026", "boulder", "font")] * 5_000
+    sheet = HEADER + "".join(
+        f"{year}-06-01,Siurana,{n},{discipline},true,{system},7a,redpoint,0,0\n"
+        for n, (year, discipline, system) in enumerate(sends)
+    )
+    assert send(eve, sheet) == counts(MAX_ASCENTS, 0)
+    assert totals(eve, "since 2026", system="french") == (15_000, 5_000, 30_000)
+    assert totals(eve, "since 2026", system="font") == (5_000, 45_000, 0)
+
+    ok("POST", "/shares", eve, {"coach": "flo", "condition": "since 2026"})
+    assert totals(flo, "boulders", "/climbers/eve/pyramid", "french") == (0, 5_000, 15_000)
+
+
 def send_the_largest_bodies():
     cy = join("cy", "climber")
     assert send(cy, filled(HEADER, "\n")) == counts(0, 0)
@@ -107,6 +123,7 @@ try:
     download_the_longest_names()
     import_as_several_members()
     fill_a_log()
+    count_what_a_full_log_leaves_out()
     send_the_largest_bodies()
     servers.append(start(other_port))
     race_two_copies(f"http://127.0.0.1:{other_port}")

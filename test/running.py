@@ -53,12 +53,17 @@ def join(name, role):
     return json.loads(ok("POST", "/join", body=account))["token"]
 
 
-def count_routes(token, condition, path="/pyramid"):
-    query = urllib.parse.urlencode({"system": "yds", "condition": condition})
+def totals(token, condition, path="/pyramid", system="yds"):
+    """Returns a pyramid's routes, by_system and by_condition."""
+    query = urllib.parse.urlencode({"system": system, "condition": condition})
     began = time.monotonic()
-    routes = json.loads(ok("GET", f"{path}?{query}", token))["routes"]
+    report = json.loads(ok("GET", f"{path}?{query}", token))
     print(f"{time.monotonic() - began:.2f} s for {condition[:40]!r}")
-    return routes
+    return report["routes"], report["left_out"]["by_system"], report["left_out"]["by_condition"]
+
+
+def count_routes(token, condition, path="/pyramid"):
+    return totals(token, condition, path)[0]
 
 
 # Copies the one ascent until the log is full, each time as another route. All but the first 1,000
