@@ -71,8 +71,12 @@ pub fn hidden_ids(edit tx: Tx, view: View) -> Set<Int> {
   }
 
   if view.limit.formula.is_empty() { return Set() }
-  limit = view.limit.filter()
-  query = db_query.build("ascents", filters.everything(), [], _ => describe(view, [], limit))
+  query = db_query.build(
+    "ascents",
+    filters.everything(),
+    [],
+    _ => describe(view, [], view.limit.filter()),
+  )
   Set.of(
     tx.all<Int>("select id from {view.ascents} except select id from {query.rows<Accepted>()}")
   )

@@ -102,10 +102,65 @@ spec fn has_no_empty_end(levels: [Level]) -> Bool {
   levels.size == 0 or (levels[0].routes > 0 and levels[levels.size - 1].routes > 0)
 }
 
+// Each of these three is asked about a route's first clean ascent.
+spec fn is_in_levels(first: Entry, system: System) -> Bool {
+  first.verdict == :wanted and first.grade.convert(system) is not none
+}
+
+spec fn is_out_by_system(first: Entry, system: System) -> Bool {
+  first.verdict != :hidden and first.grade.convert(system) is none
+}
+
+spec fn is_out_by_condition(first: Entry, system: System) -> Bool {
+  first.verdict == :rejected and first.grade.convert(system) is not none
+}
+
+spec fn is_left_out_of(left_out: LeftOut, firsts: [Entry], system: System) -> Bool {
+  left_out.by_system == firsts.count(first => is_out_by_system(first, system))
+    and left_out.by_condition == firsts.count(first => is_out_by_condition(first, system))
+}
+
+spec fn total_of(built: Pyramid) -> Int {
+  built.levels.sum(level => level.routes) + built.left_out.by_system + built.left_out.by_condition
+}
+
 pub proof fn no_route_counts_twice(log: [Entry], one: Size, another: Size) {
   require counts(log, one) and counts(log, another) and one != another
 
   claim log[one].route_key != log[another].route_key
+}
+
+pub proof fn no_route_is_in_two_numbers(log: [Entry], one: Size, another: Size, system: System) {
+  require is_first_clean(log, one) and is_first_clean(log, another)
+  require log[one].route_key == log[another].route_key
+
+  claim if is_in_levels(log[one], system) {
+    not is_out_by_system(log[another], system) and not is_out_by_condition(log[another], system)
+  }
+
+  claim not (is_out_by_system(log[one], system) and is_out_by_condition(log[another], system))
+}
+
+// `other` is the same log under the same share, but another typed condition.
+pub proof fn no_choice_changes_the_total(
+  log: [Entry],
+  other: [Entry],
+  system: System,
+  other_system: System,
+) {
+  require log.size == other.size
+  require every at, entry in log {
+    other[at] == Entry { ..entry, verdict: other[at].verdict }
+      and (other[at].verdict == :hidden) == (entry.verdict == :hidden)
+  }
+
+  claim total_of(build(log, system)) == total_of(build(other, other_system))
+
+  same_firsts(log, other)
+  same_number_visible(first_cleans(log), first_cleans(other))
+  prove total_of(build(log, system)) == first_cleans(log).count(first => first.verdict != :hidden)
+  prove total_of(build(other, other_system))
+    == first_cleans(other).count(first => first.verdict != :hidden)
 }
 
 pub proof fn falls_rests_and_rejected_ascents_never_count(log: [Entry], at: Size) {
@@ -119,8 +174,8 @@ spec fn without(log: [Entry], routes: [Text]) -> [Entry] {
   log.filter(entry => not routes.has(entry.route_key))
 }
 
-// Take any routes that don't count, such as those that a share leaves out. Adding, changing or
-// removing their ascents makes no difference to the levels.
+// Take any routes that don't count. Adding, changing or removing their ascents makes no difference
+// to the levels.
 pub proof fn routes_that_dont_count_leave_no_trace(
   log: [Entry],
   other: [Entry],
@@ -137,9 +192,34 @@ pub proof fn routes_that_dont_count_leave_no_trace(
   each_route_is_judged_alone(other, hidden)
 
   // Taking out the hidden routes takes out nothing that counts, in either log.
-  prove without(counted(log), hidden) == counted(log)
-    and without(counted(other), hidden) == counted(other)
+  unwanted_routes_add_nothing(first_cleans(log), hidden)
+  unwanted_routes_add_nothing(first_cleans(other), hidden)
   prove counted(log) == counted(other)
+}
+
+// If a share leaves those routes out, they make no difference to `left_out` either.
+pub proof fn hidden_routes_leave_no_trace(
+  log: [Entry],
+  other: [Entry],
+  hidden: [Text],
+  system: System,
+) {
+  require without(log, hidden) == without(other, hidden)
+  require every first in first_cleans(log) {
+    if hidden.has(first.route_key) { first.verdict == :hidden }
+  }
+
+  require every first in first_cleans(other) {
+    if hidden.has(first.route_key) { first.verdict == :hidden }
+  }
+
+  claim build(log, system) == build(other, system)
+
+  routes_that_dont_count_leave_no_trace(log, other, hidden, system)
+  each_route_is_judged_alone(log, hidden)
+  each_route_is_judged_alone(other, hidden)
+  hidden_routes_add_nothing(first_cleans(log), hidden, system)
+  hidden_routes_add_nothing(first_cleans(other), hidden, system)
 }
 
 // A hidden ascent takes up a place in its day, so the gaps between places mustn't show either.
@@ -157,7 +237,8 @@ pub proof fn only_the_order_of_places_matters(log: [Entry], other: [Entry], syst
 
   claim build(log, system) == build(other, system)
 
-  same_sends(log, other)
+  same_firsts(log, other)
+  same_sends(first_cleans(log), first_cleans(other), system)
 }
 
 // ## Building a pyramid
@@ -171,6 +252,12 @@ pub fn build(log: [Entry], system: System) -> Pyramid {
 
   claim has_level_for_each(result.levels, sends_in(log), system)
   claim is_hardest_first(result.levels) and has_no_empty_end(result.levels)
+  claim result.levels.sum(level => level.routes)
+    == first_cleans(log).count(first => is_in_levels(first, system))
+  claim is_left_out_of(result.left_out, first_cleans(log), system)
+
+  // Every sent route that the viewer may see is accounted for.
+  claim total_of(result) == first_cleans(log).count(first => first.verdict != :hidden)
 
   firsts = first_sends(log)
   sends = firsts.filter(entry => entry.verdict is :wanted).map(entry => entry.send())
@@ -178,6 +265,8 @@ pub fn build(log: [Entry], system: System) -> Pyramid {
 }
 
 fn left_out_of(firsts: [Entry], system: System) -> LeftOut {
+  claim is_left_out_of(result, firsts, system)
+
   var by_system = 0, by_condition = 0
   for entry in firsts {
     if entry.verdict is :hidden { continue }
@@ -196,6 +285,8 @@ fn stack(sends: [Send], system: System) -> List<Level> {
   claim every level in result { level.grade.system == system and describes(level, sends) }
   claim has_level_for_each(result, sends, system)
   claim is_hardest_first(result) and has_no_empty_end(result)
+  claim result.sum(level => level.routes)
+    == sends.count(send => send.grade.convert(system) is not none)
 
   levels = system.grades().reversed().map(grade => level_of(grade, sends))
   prove every send in sends {
@@ -204,7 +295,9 @@ fn stack(sends: [Send], system: System) -> List<Level> {
     }
   }
 
-  without_empty_ends(levels)
+  shown = without_empty_ends(levels)
+  proof levels_add_up(shown, sends, system)
+  shown
 }
 
 fn first_sends(log: [Entry]) -> List<Entry> {
