@@ -158,9 +158,6 @@ pub proof fn no_choice_changes_the_total(
 
   same_firsts(log, other)
   same_number_visible(first_cleans(log), first_cleans(other))
-  prove total_of(build(log, system)) == first_cleans(log).count(first => first.verdict != :hidden)
-  prove total_of(build(other, other_system))
-    == first_cleans(other).count(first => first.verdict != :hidden)
 }
 
 pub proof fn falls_rests_and_rejected_ascents_never_count(log: [Entry], at: Size) {
@@ -239,6 +236,9 @@ pub proof fn only_the_order_of_places_matters(log: [Entry], other: [Entry], syst
 
   same_firsts(log, other)
   same_sends(first_cleans(log), first_cleans(other), system)
+
+  // The levels are made from the sends alone.
+  prove sends_in(log) == sends_in(other)
 }
 
 // ## Building a pyramid
@@ -261,6 +261,17 @@ pub fn build(log: [Entry], system: System) -> Pyramid {
 
   firsts = first_sends(log)
   sends = firsts.filter(entry => entry.verdict is :wanted).map(entry => entry.send())
+
+  // The levels have the sends that convert to the system.
+  prove sends.count(send => send.grade.convert(system) is not none)
+    == firsts.count(first => is_in_levels(first, system))
+
+  // Each route that isn't hidden passes just one of the three tests.
+  prove firsts.count(first => first.verdict != :hidden)
+    == firsts.count(first => is_in_levels(first, system))
+      + firsts.count(first => is_out_by_system(first, system))
+      + firsts.count(first => is_out_by_condition(first, system))
+
   Pyramid { levels: stack(sends, system), left_out: left_out_of(firsts, system) }
 }
 

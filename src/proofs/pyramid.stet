@@ -114,7 +114,6 @@ proof fn same_firsts(log: [Entry], other: [Entry]) {
     at => is_first_clean(log, at),
     at => is_first_clean(other, at),
   )
-  prove positions == range_list(0, other.size).filter(at => is_first_clean(other, at))
   prove every n in 0..positions.size {
     first_cleans(log)[n] == log[positions[n]] and first_cleans(other)[n] == other[positions[n]]
   }
@@ -180,8 +179,5 @@ proof fn levels_add_up(levels: [Level], sends: [Send], system: System) {
       Int(has_level(levels, send, system))
         == Int(has_level(harder, send, system)) + Int(send.grade.convert(system) == last.grade)
     }
-
-    prove sends.count(send => has_level(levels, send, system))
-      == sends.count(send => has_level(harder, send, system)) + last.routes
   }
 }
