@@ -166,11 +166,12 @@ data Fields is Row {
 fn describe(view: View, skipped: [Int], rule: Filter) -> db_query.Table {
   claim if succeeds { identical(result.rule, rule) }
 
-  // Postgres hashes this subquery. With `<> all`, a plan that's reused would scan it for each row.
+  // Postgres hashes this subquery, and can still scan the log in parallel. `select unnest` would
+  // stop that, and with `<> all`, a plan that's reused would search the list for each row.
   rows: sql.Rows<Fields> = """
     select id, crag, crag_folded, route, route_folded, discipline, outdoors, system,
       system || ' ' || grade as grade, style, falls, rests, date
-    from {view.ascents} where id not in (select unnest({skipped}::bigint[]))
+    from {view.ascents} where id not in (select * from unnest({skipped}::bigint[]))
     """
 
   db_query.table(
