@@ -52,3 +52,61 @@ README.md and rule 8 say that the kind of quote makes no difference, so `routes`
 - Killing the server during an import, and sending the sheet again. It was added whole, and once.
 
 Not tried: a real spreadsheet, or upgrading an older release's database.
+
+## 2027-01-07, again, at 815e9e3
+This looked where the review above didn't, at the same code. Two more bugs, each seen on the running server with Postgres 15.
+
+### Bugs, worst first
+The sheets and pyramids are as above.
+
+**4. A space beside punctuation makes another route.** French puts one before a question mark, and English doesn't. Import:
+
+    2025-03-01,Buoux,Pourquoi pas ?,sport,true,french,7a,redpoint
+    2026-03-01,Buoux,Pourquoi pas?,sport,true,french,7a,redpoint
+
+The names differ only in spacing, which README.md and rule 8 say makes no difference. So this is one route, first sent in 2025.
+
+| Request | Right `routes` | It gave |
+|-|-|-|
+| No condition | 1 | 2 |
+| `since 2026` | 0 | 1 |
+| The coach's pyramid, under a share of `route != "Pourquoi pas ?"` | 0 | 1, so the coach sees the route that was left out |
+
+`Saint - Léger` and `Saint-Léger` are two crags as well. So are `Smith Rock` and `SmithRock`, though the owner's answer on Larambla suggests that a space between two words is meant to count.
+
+**5. Two sets of climbs that each have their own period are misread, if one uses `since` or `before`.** Import:
+
+    2025-03-01,Siurana,A,sport,true,french,7a,onsight
+    2026-03-01,Stanage,B,trad,true,french,6a,redpoint
+    2026-03-02,Stanage,C,trad,true,french,6b,onsight
+
+Each of these describes two sets, which together are A, B and C. README.md says that such words get a 400.
+
+| Condition | It gave |
+|-|-|
+| `onsights since 2025 and trad since 2026` | 200, with just C |
+| `onsights in 2025 and trad since 2026` | 200, with no routes |
+| `onsights before 2026 and trad since 2026` | 200, with no routes |
+| `onsights in 2025 and trad in 2026` | 400, which is right |
+
+`POST /shares` takes the first three with a 204, and the coach gets the same numbers. NOTES.md says that "and" between two topics means that both apply, but here the period is given twice. This is like bug 2, but has no pair of words that could be taken for alternatives.
+
+### For the owner to decide
+- **A misspelled or misplaced parameter is ignored, so the condition is dropped.** `GET /pyramid.csv?system=french&conditions=trad` sends every roped route, and nothing in the sheet shows that. `POST /shares?condition=trad`, with just the coach in its body, gets a 204 and shares everything, even in place of a narrower share. An import refuses a parameter that it doesn't know. Should these?
+- **A misspelled style is refused by `=` and `!=`, but not by `contains` or `like`.** A share of `not style contains "top rope"` gets a 204 and shows the top ropes, since the style is `top_rope`. Plain words and sheets both take "top rope".
+- **A Greek name in capitals is another route.** `Κάλυμνος` and `ΚΑΛΥΜΝΟΣ` count twice, and a share that leaves out one shows the other. NOTES.md says that marks in other scripts count, but Greek is written without its accents in capitals. `Et puis…` and `Et puis...` are two names too, as are `Œil` and `Oeil`.
+- **Ditto marks in a sheet that's typed by hand can merge two rows.** With a lone `"` as the crag in two rows running, the import gets a 200 and adds one ascent for the two. It has the first's date and the second's route, and the text between the marks is its crag. That's valid CSV, and a name may have a line break.
+- **Sixteen coaches can still stall other members, with `contains`.** Each asked for two pyramids of one full log of very long names, with ten of `not route contains crag`. Of another member's three tries at `POST /ascents`, two got 503 after 30 s. Four coaches held up nobody. README.md warns of floods, but this took just 32 requests.
+
+### Tried, and found right
+- Upgrading a database that the first release (9a82bff) wrote, with 1,500 ascents of awkward names and 294,000 copies added by SQL. The server was killed twice during the upgrade. Afterward the download and pyramids matched those of the same ascents logged anew, and the old sessions, shares and a retry's key still worked.
+- 1,200 drawn conditions on names made of `%`, `_`, backslashes, quotes and braces, against a separate model, as the climber and as a coach.
+- Paging through 50,000 ascents, and through 131 shares from each end. Dates from the year 1 to tomorrow.
+- Two copies of the server, with six imports of 40,000 rows at once, and with deletes, downloads and pyramids during an import. None saw part of one.
+- Cutting the database's connections during imports and downloads, an upload that stops early, and logging out during an import. Each was whole or refused.
+- Ending a share while the coach's pyramids wait for a turn, and retrying a share that has since ended. Only the pyramids that had already begun arrived.
+- 60 coaches reading one full log at once, and downloads of full logs with the longest names.
+- Rule 10 among 850,000 ascents or more. The slowest condition took 93 s, with 321 climbers.
+- A database with another date style and time zone, and a Turkish collation on the names.
+
+Not tried: a real spreadsheet, or another version of Postgres.
