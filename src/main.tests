@@ -1560,6 +1560,52 @@ test "a route that a share leaves out is in none of its coach's numbers" {
   })
 }
 
+// ## Query parameters
+
+const five_sends = """
+  date,crag,route,discipline,outdoors,system,grade,style
+  2025-03-01,Siurana,A,sport,true,french,7a,onsight
+  2026-03-02,Gym,B,sport,false,french,7a,flash
+  2026-03-03,Gym,C,sport,false,french,7b,redpoint
+  2026-03-04,Stanage,D,trad,true,french,6a,redpoint
+  2026-06-05,Stanage,E,trad,true,french,6b,onsight
+  """
+
+// Passes the scene ann, who has those sends, and cy, with whom she shares the two indoors.
+fn with_indoor_share(scene: fn(TestClient, TestClient)) {
+  with_server(() => {
+    (ann, cy) = (climber("ann"), coach("cy"))
+    expect imported(ann, five_sends) == (5, 0)
+    expect share_only(ann, "indoors").status() == 204
+    scene(ann, cy)
+  })
+}
+
+fn expect_refusal_of(parameter: Str, reply: Reply) {
+  expect reply.status() == 400
+  expect reply.text_at("field") == parameter
+  expect reply.text_at("error").starts_with("{parameter}: ")
+}
+
+test "a misnamed or misplaced condition is refused by name, and changes nothing" {
+  with_indoor_share((ann, cy) => {
+    expect_refusal_of("condition", ann.post("/shares?condition=trad", `{"coach":"cy"}`))
+    expect anns_totals(cy, "") == (2, 0, 0)
+    for path in pyramid_paths {
+      client = if path.starts_with("/climbers") { cy } else { ann }
+      expect_refusal_of("conditions", client.get("{path}?system=french&conditions=trad"))
+    }
+
+    for path in ["/ascents", "/ascents.csv"] {
+      expect_refusal_of("condition", ann.get("{path}?condition=trad"))
+    }
+
+    ascent = json.encode(Climb { route: "F" })
+    expect_refusal_of("preview", ann.post("/ascents?preview=true", ascent))
+    expect downloaded(ann).size == 5
+  })
+}
+
 // ## Taking turns
 
 // A simulated statement takes no time. This makes each one that reads ascents slow, whatever it is.
