@@ -12,7 +12,7 @@ import unicode
 import server/access_test { Customer }
 import server/db { Schema }
 import server/scenarios {
-  Reply, TestClient, anonymous, as_user, becomes_true, move_clock, start, wait,
+  Reply, TestClient, anonymous, as_user, becomes_true, move_clock, served_routes, start, wait,
 }
 import server/test_db
 import server/two_worlds
@@ -1603,6 +1603,100 @@ test "a misnamed or misplaced condition is refused by name, and changes nothing"
     ascent = json.encode(Climb { route: "F" })
     expect_refusal_of("preview", ann.post("/ascents?preview=true", ascent))
     expect downloaded(ann).size == 5
+  })
+}
+
+// These are from README.md.
+fn parameters_of(method: Str, path: Str) -> List<Str> {
+  if pyramid_paths.has(path) { return ["system", "condition"] }
+  match "{method} {path}" {
+    "GET /ascents" | "GET /shares" | "GET /climbers" => ["after", "limit"]
+    "POST /ascents.csv" => ["preview"]
+    else => []
+  }
+}
+
+// Each is as it's sent, and then its name.
+const stray_parameters: [(Str, Str)] = [
+  ("condition=trad", "condition"),
+  ("system=french", "system"),
+  ("preview=true", "preview"),
+  ("limit=1", "limit"),
+  ("after=", "after"),
+  ("coach=cy", "coach"),
+  ("name=ann", "name"),
+  ("conditions=", "conditions"),
+  ("Condition=trad", "Condition"),
+  ("condition%5B%5D=trad", "condition[]"),
+  ("condition+=trad", "condition "),
+  ("condition%3Dtrad", "condition=trad"),
+  ("?condition=trad", "?condition"),
+  ("trad", "trad"),
+]
+
+// This finds each route by itself, including any that are added later.
+test "each route refuses a parameter that it doesn't take, once it knows who is calling" {
+  with_indoor_share((ann, cy) => {
+    id = ann.get("/ascents").int_at("items.0.id")
+    before = (downloaded(ann), ann.get("/shares").body)
+    var tried = 0
+    for (method, pattern) in served_routes() {
+      if pattern is "/systems" | "/join" | "/login" | "/logout" | "/healthz" { continue }
+      path = pattern.replace(":id", "{id}").replace(":coach", "cy").replace(":name", "ann")
+      client = if path.starts_with("/climbers") { cy } else { ann }
+      needed = if pyramid_paths.has(path) { "system=french&" } else { "" }
+      body: Text = match "{method} {path}" {
+        "POST /ascents" => json.encode(Climb { route: "F" })
+        "POST /ascents.csv" => sheet_s
+        "POST /shares" => `{"coach":"cy"}`
+        else => ""
+      }
+
+      for (sent, name) in stray_parameters {
+        if parameters_of(method, path).has(name) { continue }
+        expect_refusal_of(name, client.call(method, "{path}?{needed}{sent}", body))
+        expect anonymous().call(method, "{path}?{needed}{sent}", body).status() == 401
+      }
+
+      tried += 1
+    }
+
+    expect tried >= 13
+    expect (downloaded(ann), ann.get("/shares").body) == before
+  })
+}
+
+test "however a pyramid's condition is sent, it's applied or refused" {
+  with_indoor_share((ann, _) => {
+    for sent in ["condition=trad&system=french", "&system=french&&%63ondition=trad&"] {
+      expect ann.get("/pyramid?{sent}").int_at("routes") == 2
+    }
+
+    for sent in [
+      "&condition=trad&condition=",
+      "&condition=&condition=trad",
+      "&condition=trad&%63ondition=sport",
+      ";condition=trad",
+      "?condition=trad",
+      "&=trad",
+    ] {
+      expect ann.get("/pyramid?system=french{sent}").status() == 400
+    }
+
+    expect ann.call("HEAD", "/pyramid?system=french&condition=trad", "").status() == 200
+    expect ann.call("HEAD", "/pyramid?system=french&conditions=trad", "").status() == 400
+  })
+}
+
+test "the lists of coaches and of climbers can be read a page at a time" {
+  with_indoor_share((ann, cy) => {
+    _ = coach("di")
+    expect share(ann, "di") == 204 and share(climber("bo"), "cy") == 204
+    for (client, path, names) in [(ann, "/shares", "cy di"), (cy, "/climbers", "ann bo")] {
+      first = client.get("{path}?limit=1")
+      second = client.get("{path}?limit=1&after={first.text_at("next")}")
+      expect (names_in(first) + names_in(second)).join(" ") == names
+    }
   })
 }
 
