@@ -22,6 +22,7 @@
 16. Neither importing nor downloading a full log times out, on a server that's otherwise idle.
 17. No route is in more than one of a pyramid's `routes`, `by_system` and `by_condition`.
 18. Picking another system or typing another condition never changes the sum of those three.
+19. A condition that I send as a query parameter, in any request for ascents, pyramids, shares or climbers, is applied or refused, and never ignored.
 
 ## Other rules
 - Two ascents are of one route if their crag's and route's names match, whatever their case, spacing, accents on Latin letters, invisible characters, or kind of apostrophe, double quote or dash. Names are shown as they were typed. A boulder and a roped climb are never one route.
@@ -40,6 +41,7 @@
 - A share's condition has its dates fixed when it's given, and its coach can read it. Sharing again replaces it.
 - A coach can't list a climber's ascents, but can learn about the ones that count by trying conditions, such as on a crag's name.
 - A coach can log ascents and share as a climber does. Anyone may join as a coach, and a share needs no acceptance.
+- A query parameter's name has to be in lower case. If a request has several that it doesn't take, the first is named. `/systems`, `/join`, `/login`, `/logout` and `/healthz` ignore theirs.
 - Logging in ignores the case of a name, but a share or a path has to spell it as it was registered.
 - Each copy of the server builds two of a member's pyramids at once. Their others wait, and get 429 after 20 seconds. A pyramid gets 504 after three minutes.
 - A log holds 50,000 ascents. A crag's or a route's name has up to 100 characters, and an ascent up to 10,000 falls and as many rests. A condition has up to 4,000 bytes and 50 comparisons.

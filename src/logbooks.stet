@@ -3,7 +3,6 @@ import csv
 import error
 import json { Json }
 import sql { Row }
-import url
 import server/db { Tx }
 import server/http { Request, SignedIn }
 import server/sheets
@@ -13,6 +12,7 @@ import ./access
 import ./ascents { Ascent, Checked }
 import ./columns { Column }
 import ./imports { Addition, Logged }
+import ./parameters
 import ./uploads
 
 pub fn add_routes(edit router: http.Router<Text>) {
@@ -72,10 +72,9 @@ fn import_sheet(climber: SignedIn<Text>, request: Request, body: http.TextBody) 
   })
 }
 
-// An `http.Query` would ignore a misspelled name, and so import what was only meant to be tried.
+// An `http.Query` would take other values too, and could import what was only meant to be tried.
 fn asks_for_preview(request: Request) -> Bool {
-  (_, query) = request.target().cut('?')
-  match url.parse_query(query else "").map(param => "{param.name}={param.value}") {
+  match parameters.sent_with(request).map(param => "{param.name}={param.value}") {
     [] | ["preview=false"] => false
     ["preview=true"] => true
     else => fail error.bad_request("the only parameter is preview, which must be true or false")

@@ -17,6 +17,7 @@ import ./ascents
 import ./charts
 import ./database
 import ./logbooks
+import ./parameters
 import ./pyramid
 import ./reports
 import ./shares
@@ -72,6 +73,7 @@ fn main() {
         request => members_sql.identify_caller(request, database.accounts),
         http.json_errors,
         add_routes,
+        order: parameters.RefuseStrays {},
       )
     }
   })

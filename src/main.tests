@@ -1666,6 +1666,16 @@ test "each route refuses a parameter that it doesn't take, once it knows who is 
   })
 }
 
+test "the charts and the accounts ignore a query" {
+  with_server(() => {
+    expect anonymous().get("/systems?v=2").status() == 200
+    account = credentials("ann").put("role", "climber").finish()
+    expect anonymous().post("/join?v=2", account).status() == 201
+    ann = as_user("ann").with_login(anonymous().post("/login?v=2", credentials("ann").finish()))
+    expect ann.post("/logout?v=2", "").status() == 204
+  })
+}
+
 test "however a pyramid's condition is sent, it's applied or refused" {
   with_indoor_share((ann, _) => {
     for sent in ["condition=trad&system=french", "&system=french&&%63ondition=trad&"] {
@@ -1817,6 +1827,7 @@ fn serve_without_charts() {
       request => members_sql.identify_caller(request, database.accounts),
       http.json_errors,
       add_routes_with_data,
+      order: parameters.RefuseStrays {},
     )
   }
 }
