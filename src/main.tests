@@ -1710,6 +1710,63 @@ test "the lists of coaches and of climbers can be read a page at a time" {
   })
 }
 
+// ## Words that are refused
+
+fn expect_unknown_words(conditions: [Str]) {
+  with_indoor_share((ann, cy) => {
+    for condition in conditions {
+      for reply in replies_to(condition, ann, cy) {
+        expect reply.status() == 400 and reply.text_at("code") == "unknown_words"
+      }
+
+      expect seen_by(cy) == "7b:1 7a+:0 7a:1"
+    }
+  })
+}
+
+test "words for two sets of climbs are refused, in a pyramid and in a share" {
+  expect_unknown_words([
+    "sport routes outdoors and indoor flashes",
+    "routes outdoors and indoor flashes",
+    "indoor boulders and trad onsights",
+    "outdoor sport and trad onsights",
+    "onsights since 2025 and trad since 2026",
+    "onsights in 2025 and trad since 2026",
+    "onsights since 2025 and trad before 2027",
+    "in 2025 and since 2026-03",
+    "before 2026 and since 2026",
+  ])
+}
+
+test "words for one set of climbs may have alternatives, or a since beside a before" {
+  with_indoor_share((ann, cy) => {
+    for (words, routes) in [
+      ("sport and trad onsights outdoors", 2),
+      ("outdoor sport and trad routes since 2026", 2),
+      ("indoor and outdoor sport routes", 3),
+      ("sport routes indoors and outdoors since 2026", 2),
+      ("onsights in 2025 and 2026", 2),
+      ("trad since 2026 and before 2026-06", 1),
+      ("before 2026-03-04 since 2026-03-03", 1),
+      ("onsights outdoors and trad since 2026", 1),
+    ] {
+      expect own_totals(ann, words) == (routes, 0, 5 - routes)
+      expect share_only(ann, words).status() == 204 and anns_totals(cy, "") == (routes, 0, 0)
+    }
+  })
+}
+
+test "a share that was saved from words that are now refused accepts the same ascents" {
+  with_indoor_share((ann, cy) => {
+    // This is how "outdoor sport and trad onsights" was saved.
+    share_as_before(
+      ann,
+      `outdoors and (discipline = "sport" or discipline = "trad") and style = "onsight"`,
+    )
+    expect anns_totals(cy, "") == (2, 0, 0) and anns_totals(cy, `route in ("A", "E")`) == (2, 0, 0)
+  })
+}
+
 // ## Taking turns
 
 // A simulated statement takes no time. This makes each one that reads ascents slow, whatever it is.
