@@ -174,3 +174,87 @@ test "two descriptions accept some climbs of each and no others, or are refused"
     }
   }
 }
+
+// ## Against README.md's two rules
+
+// Calls `check` with every selection of the pieces that has no topic twice, in every order.
+fn each_arrangement(start: [Word], pieces: [Word], check: fn([Word])) {
+  for piece in pieces {
+    words = start + [piece]
+    check(words)
+    each_arrangement(words, pieces.filter(other => other.topic != piece.topic), check)
+  }
+}
+
+const with_and_without_alternatives: [(Str, Str, Str)] = [
+  ("sport routes", "discipline", `discipline = "sport"`),
+  ("climbs", "discipline", "true"),
+  ("sport and trad routes", "discipline", `(discipline = "sport" or discipline = "trad")`),
+  ("flashes", "style", `style = "flash"`),
+  ("flashes, redpoints", "style", `(style = "flash" or style = "redpoint")`),
+  ("outdoor", "place", "outdoors"),
+  ("indoors or outdoors", "place", "(not outdoors or outdoors)"),
+  ("since 2026", "dates", "date >= 2026-01-01"),
+  (
+    "in 2025 and 2026",
+    "dates",
+    "(date >= 2025-01-01 and date <= 2025-12-31 or date >= 2026-01-01 and date <= 2026-12-31)",
+  ),
+  ("without falls or rests", "slips", "falls = 0 and rests = 0"),
+]
+
+fn names_climbs(words: [Word]) -> Bool {
+  words.any(word => word.topic is "discipline" | "style" | "place")
+}
+
+test "words are refused just if alternatives have a discipline, style or place on both sides" {
+  joint = each(" ", " and ", ", ")
+  pieces =
+    with_and_without_alternatives.map(((text, topic, meaning)) => Word { text, topic, meaning })
+  each_arrangement([], pieces, words => {
+    var expected: Text? =
+      words.map(word => word.meaning).filter(part => part != "true").join(" and ")
+    for at, word in words {
+      if word.meaning.contains(" or ")
+          and names_climbs(words[..at])
+          and names_climbs(words[at + 1..]) {
+        expected = none
+      }
+    }
+
+    text = words.map(word => word.text).join(joint)
+    expect (text, read(text)) == (text, expected)
+  })
+}
+
+// A since and a before that leave any day leave one of `every_climb`'s.
+const dates: [(Str, Str, Str)] = [
+  ("in 2026", "period", "date >= 2026-01-01"),
+  ("since 2025", "since", "date >= 2025-01-01"),
+  ("since 2026-04", "since", "date >= 2026-04-01"),
+  ("since last summer", "since", "date >= 2026-06-01"),
+  ("before 2026-04", "before", "date < 2026-04-01"),
+  ("before 2026-04-02", "before", "date < 2026-04-02"),
+  ("before this year", "before", "date < 2027-01-01"),
+]
+
+test "dates may only be given twice as alternative periods, or as a since beside a before" {
+  ((one, kind, meaning), (other, other_kind, other_meaning)) = (each(dates), each(dates))
+  meant = accepted_by("discipline = 'trad' and {meaning} and {other_meaning}")
+  for between in ["", "and", ",", ", and", "or", "routes", "and flashes", "without falls and"] {
+    is_allowed = match (kind, other_kind) {
+      ("period", "period") => between is "and" | "," | ", and" | "or"
+      ("since", "before") | ("before", "since") =>
+        between is "" | "and" | "," | ", and" and not meant.is_empty()
+      else => false
+    }
+
+    text = "trad {one} {between} {other}"
+    expect (text, read(text).map(formula => accepted_by(formula)))
+      == (text, if is_allowed { some(meant) } else { none })
+    for (third, third_kind, _) in dates {
+      if [kind, other_kind, third_kind].all(it => it == "period") { continue }
+      expect read("{text} and {third}") is none and read("{third} {text}") is none
+    }
+  }
+}
