@@ -37,6 +37,8 @@
 - An ascent's id is random. Those that the first release saved keep the ids that they got from one counter, so a coach's condition can't test `id`. A share's own condition can.
 - An ascent's date has to have begun in some time zone.
 - In plain words, "and" between two topics means that both apply, so "onsights and boulders" is the boulders that were onsighted.
+- Alternative periods are alternatives like any others, so "onsights in 2025 and 2026 outdoors" is refused. "Without falls or rests" isn't a pair of alternatives.
+- A `since` and a `before` aren't side by side if any word but "and" is between them, even "all" or "routes".
 - "Since" a period includes all of it, and "before" it includes none of it.
 - A share's condition has its dates fixed when it's given, and its coach can read it. Sharing again replaces it.
 - A coach can't list a climber's ascents, but can learn about the ones that count by trying conditions, such as on a crag's name.

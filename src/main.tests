@@ -2110,7 +2110,7 @@ fn Member.share_any(edit self, coach_name: Str, edit rng: random.Rng) {
   limit = model.random_condition(edit rng, system)
   body = json.object().put("coach", coach_name).put("condition", limit.typed).put("system", system)
   status = @client.post("/shares", body.finish()).status()
-  expect status == if limit.has_too_many_likes() { 400 } else { 204 }
+  expect status == if limit.is_refused() { 400 } else { 204 }
   if status == 204 { @limits[coach_name] = limit.test }
 }
 
@@ -2134,7 +2134,7 @@ fn Member.look_at(self, owner: Member, edit rng: random.Rng) {
     }
   }
 
-  if asked.has_too_many_likes() {
+  if asked.is_refused() {
     expect reply.status() == 400 and sheet.status() == 400
     return
   }

@@ -246,10 +246,10 @@ fn respelled(edit rng: Rng, names: [[Str]], name: Str) -> Text {
   )
 }
 
-pub data Asked { typed: Text, test: Test }
+pub data Asked { typed: Text, test: Test, may_be_two_sets: Bool = false }
 
-// No name that's drawn has the word in it.
-pub fn Asked.has_too_many_likes(self) -> Bool { @typed.count(" like ") > 2 }
+// No name that's drawn has "like" in it.
+pub fn Asked.is_refused(self) -> Bool { @may_be_two_sets or @typed.count(" like ") > 2 }
 
 pub fn random_condition(edit rng: Rng, system: Str) -> Asked {
   match rng.below(6) {
@@ -357,9 +357,13 @@ fn random_words(edit rng: Rng) -> Asked {
     [("without falls", :slips(:equal, 0, true)), ("without rests", :slips(:equal, 0, false))],
   ]
 
-  clauses = topics.filter_map(topic => if rng.below(2) == 0 { pick(edit rng, topic) } else { none })
+  picks = topics.map(topic => if rng.below(2) == 0 { some(pick(edit rng, topic)) } else { none })
+  clauses = picks.filter_map(clause => clause)
   Asked {
     typed: clauses.map(clause => clause.0).join(" "),
     test: :all(clauses.map(clause => clause.1)),
+
+    // The alternative styles are between a discipline and a place.
+    may_be_two_sets: picks is [some(_), some((style, _)), some(_), ..] and style.contains(" and "),
   }
 }

@@ -3,8 +3,14 @@
 // shape.
 import time { Date, YearMonth }
 
-// Clauses on one topic are alternatives, as in "sport and trad". Every limit applies.
-type Topic = discipline | style | place | period | limit
+// A filler is a word that adds nothing, such as "all".
+type Topic = discipline | style | place | period | since(Date) | before(Date) | slips | filler
+
+fn Topic.is_kind_of_climb(self) -> Bool { self is :discipline | :style | :place }
+fn Topic.is_date(self) -> Bool { self is :period | :since(_) | :before(_) }
+
+// Whether clauses on this topic are alternatives, as in "sport and trad". Otherwise each applies.
+fn Topic.has_alternatives(self) -> Bool { @is_kind_of_climb() or self is :period }
 
 // An empty formula accepts every ascent.
 data Clause { topic: Topic, formula: Text }
@@ -13,14 +19,21 @@ data Clause { topic: Topic, formula: Text }
 pub fn to_formula(text: Str, today: Date) -> Text? {
   spaced = text.lower_ascii().replace(",", " , ")
   var words = Words { all: spaced.words().list() }, groups = List<List<Clause>>()
+  var topics = List<Topic>()
   var has_discipline = false  // since the last comma, "and" or "or"
   while not words.are_used_up() {
-    if words.eat(["all"]) or (has_discipline and words.eat(general_nouns)) { continue }
+    if words.eat(["all"]) or (has_discipline and words.eat(general_nouns)) {
+      topics.push(:filler)
+      continue
+    }
+
     is_alternative = words.eat(["or", ", or"])
     is_joined = is_alternative or words.eat(["and", ", and", ","])
     clause = try words.clause(today)
-    has_discipline = clause.topic == :discipline or (has_discipline and not is_joined)
-    if clause.topic != :limit and groups.last() is some(group) and group[0].topic == clause.topic {
+    topic = clause.topic
+    topics.push(topic)
+    has_discipline = topic == :discipline or (has_discipline and not is_joined)
+    if topic.has_alternatives() and groups.last() is some(group) and group[0].topic == topic {
       // "top rope flashes" and "routes, sport" aren't alternatives.
       if not is_joined or clause.formula.is_empty() or group[0].formula.is_empty() { return none }
       groups[groups.size - 1].push(clause)
@@ -28,12 +41,38 @@ pub fn to_formula(text: Str, today: Date) -> Text? {
     }
 
     // "sport or outdoors" and "outdoor routes and indoor boulders" need a formula's parentheses.
-    is_repeated = clause.topic != :limit and groups.any(group => group[0].topic == clause.topic)
+    is_repeated = topic.has_alternatives() and groups.any(group => group[0].topic == topic)
     if is_alternative or is_repeated { return none }
     groups.push([clause])
   }
 
+  if surrounds_alternatives(groups) or not gives_dates_once(topics) { return none }
   groups.map(either).filter(formula => not formula.is_empty()).join(" and ")
+}
+
+// "Outdoor sport and trad onsights" could be one set of climbs or two.
+fn surrounds_alternatives(groups: [List<Clause>]) -> Bool {
+  for at, group in groups {
+    if group.size > 1 and names_a_kind(groups[..at]) and names_a_kind(groups[at + 1..]) {
+      return true
+    }
+  }
+
+  false
+}
+
+fn names_a_kind(groups: [List<Clause>]) -> Bool {
+  groups.any(group => group[0].topic.is_kind_of_climb())
+}
+
+fn gives_dates_once(topics: [Topic]) -> Bool {
+  first = topics.find_where(topic => topic.is_date()) else return true
+  last = topics.find_last_where(topic => topic.is_date()) else panic("there's a first")
+  match topics[first..=last] {
+    [_] => true
+    [:since(start), :before(end)] | [:before(end), :since(start)] => start < end
+    several => several.all(topic => topic is :period)
+  }
 }
 
 // After a discipline these add nothing, as in "sport routes". Otherwise they name every discipline.
@@ -73,9 +112,9 @@ const fixed_clauses: [([Str], Topic, Str)] = [
   (["top rope", "top ropes"], :style, `style = "top_rope"`),
   (["outdoor", "outdoors"], :place, "outdoors"),
   (["indoor", "indoors"], :place, "not outdoors"),
-  (["without falls or rests", "without rests or falls"], :limit, "falls = 0 and rests = 0"),
-  (["without falls"], :limit, "falls = 0"),
-  (["without rests"], :limit, "rests = 0"),
+  (["without falls or rests", "without rests or falls"], :slips, "falls = 0 and rests = 0"),
+  (["without falls"], :slips, "falls = 0"),
+  (["without rests"], :slips, "rests = 0"),
 ]
 
 fn Words.clause(edit self, today: Date) -> Clause? {
@@ -84,11 +123,13 @@ fn Words.clause(edit self, today: Date) -> Clause? {
   }
 
   if @eat(["since"]) {
-    return Clause { topic: :limit, formula: "date >= {(try @period(today)).first}" }
+    start = (try @period(today)).first
+    return Clause { topic: :since(start), formula: "date >= {start}" }
   }
 
   if @eat(["before"]) {
-    return Clause { topic: :limit, formula: "date < {(try @period(today)).first}" }
+    end = (try @period(today)).first
+    return Clause { topic: :before(end), formula: "date < {end}" }
   }
 
   _ = @eat(["in", "on"])
