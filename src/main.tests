@@ -250,14 +250,16 @@ const first_release_rows: [Sql] = [
 // Starts the server on the first release's database, and passes the scene the owner of its ascents.
 fn with_old_ascents(rows: [Sql], scene: fn(TestClient)) {
   steps = database.Migrations.steps[..first_release_steps]
-  test_db.run(main, steps, inserts: rows, () => {
-    ann = climber("ann")
-    with db.Pool = db.new_pool(), db.Db = test_db.of_scene() {
-      _ = db.execute("update ascent set climber_id = (select id from profile)")
-    }
+  test_db.run(main, steps, inserts: rows, () => scene(owner_of_old_ascents()))
+}
 
-    scene(ann)
-  })
+fn owner_of_old_ascents() -> TestClient {
+  ann = climber("ann")
+  with db.Pool = db.new_pool(), db.Db = test_db.of_scene() {
+    _ = db.execute("update ascent set climber_id = (select id from profile)")
+  }
+
+  ann
 }
 
 test "a repeat of a route that the first release saved is still a repeat" {
@@ -821,30 +823,61 @@ fn names_with_every_character() -> List<Text> {
   names
 }
 
-test "whatever characters a saved ascent's names have, it ends up as a new one is saved" {
-  set_time_limit(120s)
-  steps = database.Migrations.steps[..steps_with_accents]
-  test_db.run(main, steps, autostart: false, inserts: [old_member], () => {
-    names = names_with_every_character()
-    with db.Pool = db.new_pool(), db.Db = test_db.of_scene() {
-      for at, name in names {
-        // Each is a crag's or a route's, of a boulder or a roped climb.
-        (crag, route) = if at % 2 == 0 { (name[..], "a") } else { ("a", name[..]) }
-        (crag_folded, route_folded) = (folded_with_accents(crag), folded_with_accents(route))
-        discipline = climbs.Discipline.all[at % 3]
-        key = json.encode<List<Text>>([discipline.family.name, crag_folded, route_folded])
-        _ = db.execute("""
-          insert into ascent (id, climber_id, crag, crag_folded, route, route_folded, route_key,
-            discipline, outdoors, system, grade, style, falls, rests, date, place_in_day)
-          values ({at}, 'old', {crag}, {crag_folded}, {route}, {route_folded},
-            {codec.hex(sha256.sha256(key))}, {discipline}, true, '', '', '', 0, 0, '2025-06-01', {at})
-          """)
+// Starts the server on an older release's database. It has a 7a under each of these names, the
+// first in 2025 and the others in 2026.
+fn with_saved_names(steps: Int, rows: [SavedNames], scene: fn()) {
+  test_db.run(
+    main,
+    database.Migrations.steps[..steps],
+    autostart: false,
+    inserts: [old_member],
+    () => {
+      with db.Pool = db.new_pool(), db.Db = test_db.of_scene() {
+        for at, row in rows {
+          SavedNames { crag, crag_folded, route, route_folded, route_key, discipline } = row
+          _ = db.execute("""
+            insert into ascent (id, climber_id, crag, crag_folded, route, route_folded, route_key,
+              discipline, outdoors, system, grade, style, falls, rests, date, place_in_day)
+            values ({at}, 'old', {crag}, {crag_folded}, {route}, {route_folded}, {route_key},
+              {discipline}, true, 'french', '7a', 'redpoint', 0, 0,
+              case when {at == 0} then date '2025-03-01' else date '2026-03-01' end, {at})
+            """)
+        }
       }
 
       start([])
       expect becomes_true(1m, () => anonymous().get("/healthz").end is :status(200))
+      scene()
+    },
+  )
+}
+
+// Returns the names as they were saved by a release that folded them this way.
+fn saved_by(
+  fold: fn(Str) -> Text,
+  crag: Str,
+  route: Str,
+  discipline: climbs.Discipline,
+) -> SavedNames {
+  (crag_folded, route_folded) = (fold(crag), fold(route))
+  key = json.encode<List<Text>>([discipline.family.name, crag_folded, route_folded])
+  route_key = codec.hex(sha256.sha256(key))
+  SavedNames { crag, crag_folded, route, route_folded, route_key, discipline }
+}
+
+test "whatever characters a saved ascent's names have, it ends up as a new one is saved" {
+  set_time_limit(120s)
+  var rows = List<SavedNames>()
+  for at, name in names_with_every_character() {
+    // Each is a crag's or a route's, of a boulder or a roped climb.
+    (crag, route) = if at % 2 == 0 { (name[..], "a") } else { ("a", name[..]) }
+    rows.push(saved_by(folded_with_accents, crag, route, climbs.Discipline.all[at % 3]))
+  }
+
+  with_saved_names(steps_with_accents, rows, () => {
+    with db.Pool = db.new_pool(), db.Db = test_db.of_scene() {
       migrated = db.all<SavedNames>("select * from ascent")
-      expect migrated.size == names.size
+      expect migrated.size == rows.size
       for row in migrated {
         expect row.crag_folded == climbs.folded(row.crag)
         expect row.route_folded == climbs.folded(row.route)
@@ -897,6 +930,93 @@ test "a saved share leaves out a saved ascent, however either is accented" {
       share_as_before(ann, formula)
       expect seen_by(cy) == "6a:1"
     }
+  })
+}
+
+// ## Two spellings of one name
+
+const respellings: [(Str, Str)] = [
+  ("Pourquoi pas ?", "Pourquoi pas?"),
+  ("Saint \u{2013} Léger", "Saint-Leger"),
+  ("Dr. No", "Dr.No"),
+  ("La «\u{a0}Rose\u{a0}»", `La "Rose"`),
+  ("‹a›", "'a'"),
+]
+
+fn send_named(field: Str, name: Str, date: Str) -> Climb {
+  climb = Climb { route: "A", grade: "7a", date }
+  if field == "crag" { Climb { ..climb, crag: name } } else { Climb { ..climb, route: name } }
+}
+
+fn climber_with_pair(field: Str, one: Str, other: Str) -> TestClient {
+  ann = climber("ann")
+  _ = log(ann, send_named(field, one, "2025-03-01"))
+  _ = log(ann, send_named(field, other, "2026-03-01"))
+  ann
+}
+
+test "two spellings are one name to a pyramid, a condition, a share and an import" {
+  ((one, other), field) = (each(respellings), each("route", "crag"))
+  with_server(() => {
+    (ann, cy) = (climber_with_pair(field, one, other), coach("cy"))
+    expect own_totals(ann, "") == (1, 0, 0) and own_totals(ann, "since 2026") == (0, 0, 1)
+    expect own_totals(ann, "{field} = {json.quote(other)}") == (1, 0, 0)
+    expect share_only(ann, "{field} != {json.quote(one)}").status() == 204
+    expect anns_totals(cy, "") == (0, 0, 0)
+    expect imported(ann, sheet_of([send_named(field, other, "2025-03-01")])) == (0, 1)
+  })
+}
+
+test "other spaces, signs and letters still make another name" {
+  (one, other) = each(
+    ("Smith Rock", "SmithRock"),
+    ("Saint Léger", "Saint-Léger"),
+    ("Pourquoi pas?", "Pourquoi pas"),
+    ("Мой", "Мои"),
+    ("Œil", "Oeil"),
+  )
+  with_server(() => {
+    expect pyramid_of(climber_with_pair("route", one, other), "") == "7a:2"
+  })
+}
+
+test "a search sees the spaces between words, but not those beside punctuation" {
+  (found, other, search) = each(
+    ("La Rambla", "Larambla", `route like "la %"`),
+    ("La Rambla", `La "Rose"`, `route like "la %"`),
+    ("Saint-Léger", "Saint Léger", `route contains "t - l"`),
+    ("Dr. No", "Dr No", `route starts_with "dr.n"`),
+  )
+  with_server(() => {
+    ann = climber_with_pair("route", found, other)
+    expect rows_of(ann.get("/pyramid{query(search)}")) == ["7a|1|2025-03-01"]
+  })
+}
+
+// The last release that told those spellings apart had these steps, and folded them like this.
+// Never update them to suit a change.
+const steps_with_spaces = 12
+
+table folded_with_spaces(name: Str) -> Text {
+  "Saint \u{2013} Léger"  => "saint - leger"
+  "La «\u{a0}Rose\u{a0}»" => "la « rose »"
+  else                    => name.lower_ascii()
+}
+
+test "two spellings that were saved as two routes become one, under a saved share too" {
+  (one, other) = each(respellings)
+  rows = [one, other].map(route => saved_by(folded_with_spaces, "Siurana", route, :sport))
+  with_saved_names(steps_with_spaces, rows, () => {
+    (ann, cy) = (owner_of_old_ascents(), coach("cy"))
+    share_as_before(ann, "route != {json.quote(one)}")
+    expect own_totals(ann, "") == (1, 0, 0) and anns_totals(cy, "") == (0, 0, 0)
+    expect downloaded(ann) == [
+      send_named("route", one, "2025-03-01").cells(),
+      send_named("route", other, "2026-03-01").cells(),
+    ]
+
+    for route in [one, other] { _ = log(ann, Climb { route }) }
+    expect own_totals(ann, "") == (1, 0, 0) and anns_totals(cy, "") == (0, 0, 0)
   })
 }
 
