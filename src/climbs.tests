@@ -9,8 +9,8 @@ test "case, spacing and the kind of apostrophe don't make another route" {
 }
 
 // What keyboards, phones and word processors put for an apostrophe, and for a double quote.
-const apostrophes: [Str] = ["'", "’", "‘", "‚", "‛", "ʼ", "ʻ", "´", "`", "′", "＇"]
-const double_quotes: [Str] = ["\"", "”", "“", "„", "\u{201f}", "\u{2033}", "\u{ff02}"]
+const apostrophes: [Str] = ["'", "’", "‘", "‚", "‛", "ʼ", "ʻ", "´", "`", "′", "＇", "‹", "›"]
+const double_quotes: [Str] = ["\"", "”", "“", "„", "\u{201f}", "\u{2033}", "\u{ff02}", "«", "»"]
 
 test "two names are of one route just if their marks are of one kind, wherever they are" {
   (one, other) = (each(apostrophes + double_quotes), each(apostrophes + double_quotes))
@@ -100,6 +100,21 @@ test "each of Unicode's dashes is a hyphen, and each of its invisible characters
   for dash in chars_with("Dash") { expect folded("a{dash}b") == "a-b" }
   for char in chars_with("Default_Ignorable_Code_Point") {
     expect folded("{char} a{char}b {char} c {char}") == "ab c"
+  }
+}
+
+test "a space counts beside any visible character but a quote, a dash or one of the listed signs" {
+  // Unicode makes the Greek question mark the same character as a semicolon.
+  signs = ".,:;!?()/\u{37e}{(apostrophes + double_quotes).join("")}"
+  punctuation = Set.of(signs.char_list() + chars_with("Dash"))
+  unseen = Set.of(["White_Space", "Cc", "Default_Ignorable_Code_Point"].flat_map(chars_with))
+  for code in 1..0x20000 {
+    char = Char.of(u32(code)) else continue
+    if unseen.has(char) { continue }
+    tight = folded("1{char}2")
+    for spaced in ["1 {char}2", "1{char}\u{a0}2", "1\u{202f}\u{200b}{char}\u{ad} \t2"] {
+      expect (spaced, folded(spaced) == tight) == (spaced, punctuation.has(char))
+    }
   }
 }
 

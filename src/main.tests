@@ -807,6 +807,8 @@ fn names_with_every_character() -> List<Text> {
     "и\u{200b}\u{306}",
     "ệ\u{302}",
     `"é\"`,
+    "a , . b ( c ) / d",
+    "a \u{200b} ? \u{ad} \u{301}",
   ]
   for (first, last) in [(1, 0x1ffff), (0xe0000, 0xe1000)] {
     for start in first..=last by 128 {

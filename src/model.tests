@@ -87,7 +87,7 @@ fn rank_in(system: Str, climb: Climb) -> Int? {
 const crags: [[Str]] = [
   ["siurana", "Siurana", " SIURANA ", "Siu\u{ad}rana \u{200b}"],
   ["ceuse", "Ceuse", "céüse", "CÉÜSE", "Ce\u{301}u\u{308}se"],
-  ["saint-leger", "Saint-Léger", "Saint\u{2013}Leger"],
+  ["saint-leger", "Saint-Léger", "Saint\u{2013}Leger", "Saint \u{2013} Léger"],
   ["saint leger", "Saint Léger"],
 ]
 
@@ -98,7 +98,8 @@ const routes: [[Str]] = [
   ["май", "Май", "Маи\u{306}"],
   ["маи", "Маи"],
   ["grosse wand", "Große Wand", "GROSSE\tWAND"],
-  ["100% \"pur\"", "100% \"Pur\"", "100% “Pur”"],
+  ["100%\"pur\"", "100% \"Pur\"", "100% “Pur”", "100% «\u{a0}Pur\u{a0}»"],
+  ["pourquoi pas?!", "Pourquoi pas ? !", "Pourquoi pas\u{202f}?!"],
   ["siurana", "Siurana"],
 ]
 
@@ -106,7 +107,7 @@ const parts: [[Str]] = [
   ["la", "LA"],
   ["l'a", "L’A", "lʼa"],
   ["ce", "cé", "CÉ", "Ç\u{200b}e"],
-  ["t-l", "t\u{2014}l"],
+  ["t-l", "t\u{2014}l", "t - l"],
   ["и", "И"],
   ["ss", "ß"],
   ["a r", "A  R"],
