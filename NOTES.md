@@ -11,8 +11,8 @@
 5. My pyramid never counts an ascent that my condition rejects.
 6. Nobody sees my pyramid unless I'm sharing it with them now, and nobody else's ascents are in it.
 7. My coach sees only what my share's condition accepts, and nothing that they're sent depends on the routes that it leaves out.
-8. A route counts once, in whichever of the ways below I typed its names, and whichever release saved each ascent.
-9. A condition treats two names as the same just when my pyramid does.
+8. A route counts once, in whichever of the ways in README.md and below I typed its names, and whichever release saved each ascent.
+9. A condition, a share and an import treat two names as the same just when my pyramid does.
 10. No condition within the limits times out on a full log, on a server that's otherwise idle.
 11. An import adds all of its new rows or none, and never changes or deletes an ascent. Sending the same sheet twice, even at once, adds them once.
 12. A preview gets the reply or the refusal that the import would, and changes nothing.
@@ -25,8 +25,10 @@
 19. A condition that I send as a query parameter, in any request for ascents, pyramids, shares or climbers, is applied or refused, and never ignored.
 
 ## Other rules
-- Two ascents are of one route if their crag's and route's names match, whatever their case, spacing, accents on Latin letters, invisible characters, or kind of apostrophe, double quote or dash. Names are shown as they were typed. A boulder and a roped climb are never one route.
+- Two ascents are of one route if their crag's and route's names match, as README.md says. A boulder and a roped climb are never one route.
 - A letter such as ø or ł is its own, marks in other scripts count, and a hyphen isn't a space. A minus sign is a dash, but the Japanese ー isn't.
+- Spaces still count beside other signs, such as `&`, `…`, a full-width `？` or the Japanese 「 and 」, which are taken for brackets and not quotes.
+- A saved share's formula compares names by today's rules. So one of `not route like "la %"` doesn't leave out `La "Rose"`, whenever it was given.
 - The invisible characters are those that Unicode calls default ignorable, such as a zero-width space, a soft hyphen, a direction mark or an emoji's joiner, and control characters other than spaces. A new name that has only those and spaces is refused, and so is one with a NUL.
 - Of two clean ascents of a route on one day, the first is the one that was logged first.
 - A route has the grade of its first clean ascent, even if a later ascent gives another.

@@ -39,7 +39,21 @@ pub fn folded(name: Str) -> Text {
     if not is_invisible(char) { visible.push_char(plainest(char)) }
   }
 
-  without_latin_accents(visible.words().list().join(" "))
+  without_latin_accents(respaced(visible))
+}
+
+const punctuation = ascii_set(`'"-.,:;!?()/`)
+
+// Leaves one space between words, and none beside punctuation.
+fn respaced(name: Str) -> Text {
+  var joined = "", needs_space = false
+  for word in name.words() {
+    if needs_space and not punctuation.has(word[0]) { joined.push(' ') }
+    joined.add(word)
+    needs_space = not punctuation.has(word[word.size - 1])
+  }
+
+  joined
 }
 
 // A NUL stays, so that a condition which has one is refused.
@@ -51,8 +65,8 @@ fn is_invisible(char: Char) -> Bool {
 fn plainest(char: Char) -> Char {
   match char {
     // Phones and word processors type curly quotes, and some keyboards have only an accent.
-    '‘' | '’' | '‚' | '‛' | 'ʼ' | 'ʻ' | '´' | '`' | '′' | '＇' => '\''
-    '“' | '”' | '„' | '\u{201f}' | '\u{2033}' | '\u{ff02}' => '"'
+    '‘' | '’' | '‚' | '‛' | 'ʼ' | 'ʻ' | '´' | '`' | '′' | '＇' | '‹' | '›' => '\''
+    '“' | '”' | '„' | '\u{201f}' | '\u{2033}' | '\u{ff02}' | '«' | '»' => '"'
 
     // Unicode doesn't class the hyphen bullet, the swung dash or the minus signs as dash
     // punctuation.

@@ -104,16 +104,25 @@ test "each of Unicode's dashes is a hyphen, and each of its invisible characters
 }
 
 test "a space counts beside any visible character but a quote, a dash or one of the listed signs" {
-  // Unicode makes the Greek question mark the same character as a semicolon.
-  signs = ".,:;!?()/\u{37e}{(apostrophes + double_quotes).join("")}"
-  punctuation = Set.of(signs.char_list() + chars_with("Dash"))
+  // Unicode makes three Greek signs the same characters as ; ` and ´.
+  signs = ".,:;!?()/\u{37e}\u{1fef}\u{1ffd}{(apostrophes + double_quotes).join("")}"
+  hyphen_bullet = '\u{2043}'
+  punctuation = Set.of(signs.char_list() + chars_with("Dash") + [hyphen_bullet])
   unseen = Set.of(["White_Space", "Cc", "Default_Ignorable_Code_Point"].flat_map(chars_with))
+
+  // This one is an apostrophe and a letter, so its two sides differ.
+  expect folded("1 ŉ 2") == "1'n 2"
+
   for code in 1..0x20000 {
     char = Char.of(u32(code)) else continue
-    if unseen.has(char) { continue }
+    if unseen.has(char) or char == 'ŉ' { continue }
     tight = folded("1{char}2")
     for spaced in ["1 {char}2", "1{char}\u{a0}2", "1\u{202f}\u{200b}{char}\u{ad} \t2"] {
-      expect (spaced, folded(spaced) == tight) == (spaced, punctuation.has(char))
+      if punctuation.has(char) {
+        expect folded(spaced) == tight
+      } else {
+        expect folded(spaced) != tight
+      }
     }
   }
 }
@@ -131,7 +140,8 @@ test folded {
   "L’Ami"                     => "l'ami"
   "Große Wand"                => "grosse wand"
   "ΟΔΟΣ οδος"                 => "οδοσ οδοσ"
-  "The Nose, pitch 2 (left)!" => "the nose, pitch 2 (left)!"
+  "The Nose, pitch 2 (left)!" => "the nose,pitch 2(left)!"
+  "La « Rose » ?"             => `la"rose"?`
   "小川山 Ａ１"               => "小川山 ａ１"
 }
 
@@ -144,7 +154,7 @@ test "each Latin, Greek and Cyrillic letter and each common sign folds as it was
   }
 
   expect codec.hex(sha256.sha256(folded(name)))
-    == "8545f50cf6f98ebd1ca75f33f149a333d672d8ef2f2f2a1639c7eed15020c7f4"
+    == "053001687ee54781f3fe190f0471c49d5b2db8bd00baa567c806f2509d28c940"
 }
 
 test "a route has the key that its ascents were saved with" {
@@ -157,5 +167,5 @@ test "a route has the key that its ascents were saved with" {
 
   // The key hashes JSON, so it also depends on which characters that escapes.
   expect route_key(:roped, "小川山", `ΟΔΟΣ "A\B" <1/2> & 🧗`)
-    == "5fe6277a7b608bd9887034df92c7fa4f53583de5ea13ab5aa7dd34bfbb2c473d"
+    == "5955a53c4167fcf1204e8dd6e4d449d93857f1e521b0332ca6103b841e303fe5"
 }

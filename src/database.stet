@@ -141,5 +141,25 @@ pub Migrations is db.Schema {
         where plain.id = ascent.id and names <> array[crag_folded, route_folded]
         """,
     ).block_rollback(),
+    // And this does it for French quotes, and the spaces beside punctuation.
+    db.step(
+      "drop_spaces_beside_punctuation",
+      """
+        with plain as materialized (
+          select id, case discipline when 'boulder' then 'boulder' else 'roped' end as family,
+            array(
+              select regexp_replace(straight, ' ?([-''".,:;!?()/]) ?', '\\1', 'g')
+              from unnest(array[crag_folded, route_folded]) with ordinality saved (name, place),
+                translate(name, '‹›«»', repeat(chr(39), 2) || repeat(chr(34), 2)) straight
+              order by place) as names
+          from ascent
+          where crag_folded || route_folded ~ '[-''".,:;!?()/‹›«»]')
+        update ascent set crag_folded = names[1], route_folded = names[2],
+          route_key = encode(sha256(convert_to(
+            array_to_json(array[family] || names)::text, 'UTF8')), 'hex')
+        from plain
+        where plain.id = ascent.id and names <> array[crag_folded, route_folded]
+        """,
+    ).block_rollback(),
   ]
 }
