@@ -943,6 +943,10 @@ const respellings: [(Str, Str)] = [
   ("Dr. No", "Dr.No"),
   ("La «\u{a0}Rose\u{a0}»", `La "Rose"`),
   ("‹a›", "'a'"),
+  ("Geyikbayırı", "GEYİKBAYIRI"),
+  ("Geyikbayırı", "GEYIKBAYIRI"),
+  ("Geyikbayırı", "Geyikbayiri"),
+  ("Κάλυμνος", "ΚΑΛΥΜΝΟΣ"),
 ]
 
 fn send_named(field: Str, name: Str, date: Str) -> Climb {
@@ -1002,6 +1006,9 @@ const steps_with_spaces = 12
 table folded_with_spaces(name: Str) -> Text {
   "Saint \u{2013} Léger"  => "saint - leger"
   "La «\u{a0}Rose\u{a0}»" => "la « rose »"
+  "GEYİKBAYIRI"           => "geyikbayiri"
+  "Κάλυμνος"              => "κάλυμνοσ"
+  "ΚΑΛΥΜΝΟΣ"              => "καλυμνοσ"
   else                    => name.lower_ascii()
 }
 
