@@ -30,8 +30,7 @@ const characters: [[Str]] = [
   ["n", "ñ", "n\u{308}"],
   ["s", "š", "Ș"],
   ["u", "ü", "Ǖ", "ư"],
-  ["i", "İ", "ï"],
-  ["ı"],
+  ["i", "İ", "ï", "ı", "I", "I\u{307}", "ı\u{301}"],
   ["o", "ö", "ő"],
   ["ø", "Ø", "ǿ"],
   ["l", "ľ"],
@@ -40,8 +39,10 @@ const characters: [[Str]] = [
   ["đ"],
   ["и", "И"],
   ["й", "Й", "и\u{306}"],
-  ["α"],
-  ["ά", "Ά", "α\u{301}"],
+  ["α", "Α", "ά", "Ά", "α\u{301}", "ἄ", "ᾶ"],
+  ["ι", "Ι", "ί", "Ϊ", "ΐ"],
+  ["\u{456}"],  // the Cyrillic i
+  ["\u{457}", "\u{456}\u{308}"],
   ["か"],
   ["が", "か\u{3099}"],
   ["क"],
@@ -101,6 +102,21 @@ test "each of Unicode's dashes is a hyphen, and each of its invisible characters
   for char in chars_with("Default_Ignorable_Code_Point") {
     expect folded("{char} a{char}b {char} c {char}") == "ab c"
   }
+}
+
+test "a name in capitals is the same name, in every script" {
+  for letter in chars_with("Cased") {
+    expect folded(unicode.upper("a{letter}b")) == folded("a{letter}b")
+  }
+}
+
+test "an accent makes no difference on a Greek letter, but does on a Greek sign or a Cyrillic letter" {
+  accent = each("\u{300}", "\u{301}", "\u{308}", "\u{313}", "\u{314}\u{342}")
+  for char in chars_with("Greek") {
+    expect (folded("{char}{accent}") == folded("{char}")) == unicode.is_letter(char)
+  }
+
+  for char in chars_with("Cyrillic") { expect folded("{char}{accent}") != folded("{char}") }
 }
 
 test "a space counts beside any visible character but a quote, a dash or one of the listed signs" {

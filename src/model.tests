@@ -89,6 +89,7 @@ const crags: [[Str]] = [
   ["ceuse", "Ceuse", "céüse", "CÉÜSE", "Ce\u{301}u\u{308}se"],
   ["saint-leger", "Saint-Léger", "Saint\u{2013}Leger", "Saint \u{2013} Léger"],
   ["saint leger", "Saint Léger"],
+  ["geyikbayiri", "Geyikbayırı", "GEYİKBAYIRI", "GEYIKBAYIRI"],
 ]
 
 const routes: [[Str]] = [
@@ -97,6 +98,7 @@ const routes: [[Str]] = [
   ["larambla", "LaRambla", "La\u{200b}Rambla"],
   ["май", "Май", "Маи\u{306}"],
   ["маи", "Маи"],
+  ["μαιοσ", "Μάιος", "ΜΑΪΟΣ"],
   ["grosse wand", "Große Wand", "GROSSE\tWAND"],
   ["100%\"pur\"", "100% \"Pur\"", "100% “Pur”", "100% «\u{a0}Pur\u{a0}»"],
   ["pourquoi pas?!", "Pourquoi pas ? !", "Pourquoi pas\u{202f}?!"],
@@ -109,6 +111,8 @@ const parts: [[Str]] = [
   ["ce", "cé", "CÉ", "Ç\u{200b}e"],
   ["t-l", "t\u{2014}l", "t - l"],
   ["и", "И"],
+  ["ir", "ır", "İR"],
+  ["αι", "άι", "ΑΪ"],
   ["ss", "ß"],
   ["a r", "A  R"],
   ["%"],
