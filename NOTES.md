@@ -26,7 +26,8 @@
 
 ## Other rules
 - Two ascents are of one route if their crag's and route's names match, as README.md says. A boulder and a roped climb are never one route.
-- A letter such as ø or ł is its own, marks in other scripts count, and a hyphen isn't a space. A minus sign is a dash, but the Japanese ー isn't.
+- A Greek letter's diaeresis and breathings are accents too. An iota that's written under a letter is an ι after it, as it is in capitals.
+- A letter such as ø, ł or œ is its own, marks in scripts other than Latin and Greek count, and a hyphen isn't a space. A minus sign is a dash, but the Japanese ー isn't.
 - Spaces still count beside other signs, such as `&`, `…`, a full-width `？` or the Japanese 「 and 」, which are taken for brackets and not quotes.
 - A saved share's formula compares names by today's rules. So one of `not route like "la %"` doesn't leave out `La "Rose"`, whenever it was given.
 - The invisible characters are those that Unicode calls default ignorable, such as a zero-width space, a soft hyphen, a direction mark or an emoji's joiner, and control characters other than spaces. A new name that has only those and spaces is refused, and so is one with a NUL.

@@ -39,7 +39,7 @@ pub fn folded(name: Str) -> Text {
     if not is_invisible(char) { visible.push_char(plainest(char)) }
   }
 
-  without_latin_accents(respaced(visible))
+  without_accents(respaced(visible))
 }
 
 const punctuation = ascii_set(`'"-.,:;!?()/`)
@@ -68,6 +68,9 @@ fn plainest(char: Char) -> Char {
     '‘' | '’' | '‚' | '‛' | 'ʼ' | 'ʻ' | '´' | '`' | '′' | '＇' | '‹' | '›' => '\''
     '“' | '”' | '„' | '\u{201f}' | '\u{2033}' | '\u{ff02}' | '«' | '»' => '"'
 
+    // Its capital is I, as i's is. The dot on İ goes with the accents.
+    'ı' => 'i'
+
     // Unicode doesn't class the hyphen bullet, the swung dash or the minus signs as dash
     // punctuation.
     '\u{2043}' | '\u{2053}' | '\u{207b}' | '\u{208b}' | '\u{2212}' => '-'
@@ -77,16 +80,24 @@ fn plainest(char: Char) -> Char {
   }
 }
 
-fn without_latin_accents(name: Str) -> Text {
-  var bare = "", follows_latin = false
+fn without_accents(name: Str) -> Text {
+  var bare = "", drops_accents = false
   for char in unicode.nfd(name).chars {
-    if follows_latin and is_accent(char) { continue }
+    if drops_accents and is_accent(char) { continue }
     bare.push_char(char)
-    follows_latin = unicode.script(char) is :latin
+    drops_accents = is_latin_or_greek_letter(char)
   }
 
   // Other scripts' letters get their marks back, so a search for и doesn't find й.
   unicode.nfc(bare)
+}
+
+fn is_latin_or_greek_letter(char: Char) -> Bool {
+  match unicode.script(char) {
+    :latin => true
+    :greek => unicode.is_letter(char)
+    else => false
+  }
 }
 
 // These are Unicode's blocks of combining marks for letters.

@@ -155,6 +155,7 @@ test folded {
   "Flø Маи\u{306}"            => "flø май"
   "L’Ami"                     => "l'ami"
   "Große Wand"                => "grosse wand"
+  "Sarkıt Κάλυμνος"           => "sarkit καλυμνοσ"
   "ΟΔΟΣ οδος"                 => "οδοσ οδοσ"
   "The Nose, pitch 2 (left)!" => "the nose,pitch 2(left)!"
   "La « Rose » ?"             => `la"rose"?`
@@ -170,7 +171,7 @@ test "each Latin, Greek and Cyrillic letter and each common sign folds as it was
   }
 
   expect codec.hex(sha256.sha256(folded(name)))
-    == "053001687ee54781f3fe190f0471c49d5b2db8bd00baa567c806f2509d28c940"
+    == "d3bc1c08fb8c362c36efef85cdf58ad07cf996247ec66256814c78694ae6327a"
 }
 
 test "a route has the key that its ascents were saved with" {

@@ -161,5 +161,31 @@ pub Migrations is db.Schema {
         where plain.id = ascent.id and names <> array[crag_folded, route_folded]
         """,
     ).block_rollback(),
+    // And this does it for the dotless ı, and accents on Greek letters.
+    db.step(
+      "fold_turkish_and_greek_names",
+      """
+        with classes (greek, accent) as (
+          values (
+            '[\\u0370-\\u0373\\u0376\\u0377\\u037a-\\u037d\\u03b1-\\u03e1\\u03f0-\\u03f5\\u03f7-\\u03ff'
+              || '\\u1d26-\\u1d2a\\u1d5d-\\u1d61\\u1d66-\\u1d6a\\u1dbf\\uab65]',
+            '[\\u0300-\\u036f\\u1ab0-\\u1aff\\u1dc0-\\u1dff\\ufe20-\\ufe2f]')),
+        plain as materialized (
+          select id, case discipline when 'boulder' then 'boulder' else 'roped' end as family,
+            array(
+              select normalize(bare, nfc)
+              from unnest(array[crag_folded, route_folded]) with ordinality saved (name, place),
+                replace(name, 'ı', 'i') dotted,
+                regexp_replace(normalize(dotted, nfd), '(' || greek || ')' || accent || '+', '\\1', 'g') bare
+              order by place) as names
+          from ascent, classes
+          where crag_folded || route_folded ~ '[^ -~]')
+        update ascent set crag_folded = names[1], route_folded = names[2],
+          route_key = encode(sha256(convert_to(
+            array_to_json(array[family] || names)::text, 'UTF8')), 'hex')
+        from plain
+        where plain.id = ascent.id and names <> array[crag_folded, route_folded]
+        """,
+    ).block_rollback(),
   ]
 }

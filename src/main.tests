@@ -807,6 +807,7 @@ fn names_with_every_character() -> List<Text> {
     "и\u{200b}\u{306}",
     "ệ\u{302}",
     `"é\"`,
+    "ı\u{5b0}\u{301} α\u{200b}\u{301} ᾄ",
     "a , . b ( c ) / d",
     "a \u{200b} ? \u{ad} \u{301}",
   ]
