@@ -1897,6 +1897,10 @@ test "a share that was saved from words that are now refused accepts the same as
   })
 }
 
+test "bare words that are refused aren't taken for fields" {
+  expect_unknown_words(["sport and crimpy", "boulders and routes", "sport or outdoors", "not trad"])
+}
+
 // ## Taking turns
 
 // A simulated statement takes no time. This makes each one that reads ascents slow, whatever it is.
