@@ -1901,6 +1901,57 @@ test "bare words that are refused aren't taken for fields" {
   expect_unknown_words(["sport and crimpy", "boulders and routes", "sport or outdoors", "not trad"])
 }
 
+// The first three are formulas by themselves.
+const bare_words: [Str] = [
+  "outdoors", "true", "false", "sport", "trad", "Onsights", "routes", "2026", "crimpy", "dévers",
+  "st.leger", "7a", "grade", "falls", "crag", "id", "null", "like",
+]
+
+test "any bare words, however they're joined, are either read or refused as unknown words" (
+  seed: u32,
+) {
+  with_indoor_share((ann, cy) => {
+    var rng = random.new(seed)
+    for _ in 0..30 {
+      picks = List.filled_by(1 + rng.below(3), _ => rng.below(bare_words.size))
+      var condition = ""
+      for at, pick in picks {
+        if at > 0 { condition.add([" and ", " or ", "\tand\n"][rng.below(3)]) }
+        condition.add("{"not ".repeat(rng.below(5) / 2)}{bare_words[pick]}")
+      }
+
+      for reply in replies_to(condition, ann, cy) {
+        if reply.status() is 200 | 204 { continue }
+        expect picks.any(pick => pick >= 3)
+        expect reply.status() == 400 and reply.text_at("code") == "unknown_words"
+      }
+    }
+  })
+}
+
+test "a formula may be bare words, and any comparison with an unknown field names it" {
+  with_indoor_share((ann, cy) => {
+    expect own_totals(ann, "not outdoors") == (2, 0, 3)
+    for comparison in [
+      "crimpy = true",
+      "crimpy=true",
+      "1<crimpy",
+      "crimpy in (1)",
+      "crimpy contains 'a'",
+      "crag starts_with crimpy",
+      "crimpy not like'a'",
+      "'a'like crimpy",
+    ] {
+      for reply in ["", "outdoors and not "].flat_map(
+        start => replies_to("{start}{comparison}", ann, cy)
+      ) {
+        expect reply.status() == 400 and reply.text_at("error").contains("crimpy")
+        expect not reply.contains("unknown_words")
+      }
+    }
+  })
+}
+
 // ## Taking turns
 
 // A simulated statement takes no time. This makes each one that reads ascents slow, whatever it is.
