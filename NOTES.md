@@ -42,6 +42,7 @@
 - In plain words, "and" between two topics means that both apply, so "onsights and boulders" is the boulders that were onsighted.
 - Alternative periods are alternatives like any others, so "onsights in 2025 and 2026 outdoors" is refused. "Without falls or rests" isn't a pair of alternatives.
 - A `since` and a `before` aren't side by side if any word but "and" is between them, even "all" or "routes".
+- Words with a parenthesis or a comparison among them are a formula, so `(sport or trad)` and `sport and falls = 0` are told that there's no field named sport. Bare words get `unknown_words` whatever they're refused for, even if it's for having over 50 comparisons.
 - "Since" a period includes all of it, and "before" it includes none of it.
 - A share's condition has its dates fixed when it's given, and its coach can read it. Sharing again replaces it.
 - A coach can't list a climber's ascents, but can learn about the ones that count by trying conditions, such as on a crag's name.

@@ -22,9 +22,17 @@ pub fn no_limit() -> Condition { Condition { formula: "", system: none } }
 
 pub type Typed = Text where it.size <= 4_000, "must have at most 4,000 bytes"
 
-// Reads what a climber typed, which is either plain words or a formula.
-pub fn read(typed: Typed, system: System?, now: Moment) -> Condition {
-  Condition { formula: formula_for(typed, time.date(now)), system }
+// Reads what a climber typed, which is either plain words or a formula. Fails with 400 if it isn't
+// valid for this view, as when it names a field that the log doesn't have.
+pub fn read(typed: Typed, system: System?, view: View, now: Moment) -> Condition {
+  condition = Condition { formula: formula_for(typed, time.date(now)), system }
+
+  // "sport and crimpy" parses as two fields, and the library would blame the first.
+  _ = query_for(view, [], condition) catch e {
+    fail if is_bare_words(typed) { unknown_words() } else { e }
+  }
+
+  condition
 }
 
 fn formula_for(typed: Str, today: Date) -> Text {
@@ -32,17 +40,29 @@ fn formula_for(typed: Str, today: Date) -> Text {
 
   // The parser's own message only helps someone who meant to write a formula.
   _ = filters.parse(typed) catch e {
-    if typed.find_in(formula_signs) is not none { fail e }
-    fail error.bad_request(
-      "those words weren't understood; try some like: sport routes outdoors since last spring",
-      code: "unknown_words",
-    )
+    fail if typed.find_in(formula_signs) is none { unknown_words() } else { e }
   }
 
   typed
 }
 
 const formula_signs = ascii_set(`=<>("`)
+
+// Whether it's only single words, joined by and, or and not. This goes by the text, since `crimpy`
+// and `crimpy = true` parse alike.
+fn is_bare_words(typed: Str) -> Bool {
+  lower = typed.lower_ascii()
+  words = lower.words().filter(word => word != "not")
+  typed.find_in(formula_signs) is none
+    and words.split_where(word => word is "and" | "or").all(between => between.size <= 1)
+}
+
+fn unknown_words() -> error.Error {
+  error.bad_request(
+    "those words weren't understood; try some like: sport routes outdoors since last spring",
+    code: "unknown_words",
+  )
+}
 
 fn Condition.filter(self) -> Filter {
   claim if succeeds and not @formula.is_empty() {
@@ -52,9 +72,6 @@ fn Condition.filter(self) -> Filter {
   if @formula.is_empty() { return filters.everything() }
   resolve(filters.parse(@formula), @system)
 }
-
-// Fails with 400 if the condition isn't valid, as when it names a field that the log doesn't have.
-pub fn Condition.check(self, view: View) { _ = query_for(view, [], self) }
 
 // Returns the ids of the view's ascents that don't pass its limit.
 pub fn hidden_ids(edit tx: Tx, view: View) -> Set<Int> {
@@ -83,7 +100,7 @@ pub fn hidden_ids(edit tx: Tx, view: View) -> Set<Int> {
 }
 
 // Returns the ids of the view's ascents that aren't `hidden`, and pass `condition`. It doesn't try
-// the view's limit again, since that can take most of a minute. It fails as `check` does.
+// the view's limit again, since that can take most of a minute.
 pub fn accepted_ids(edit tx: Tx, view: View, hidden: [Int], condition: Condition) -> Set<Int> {
   claim before db_query.build(_, filter, _, _, _) { identical(filter, condition.filter()) }
   claim before describe(described, skipped, _) { identical(described, view) and skipped == hidden }

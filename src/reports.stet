@@ -105,7 +105,7 @@ fn report(edit tx: Tx, view: View, choices: Choices) -> Report {
   // this view's limit, and of the rest it wants just those that passed the condition that was
   // typed.
   claim before pyramid.build(entries, system) {
-    system == choices.system and any conditions.read(typed, read_in, _) returned wanted {
+    system == choices.system and any conditions.read(typed, read_in, _, _) returned wanted {
       typed == choices.condition
         and read_in == system
         and any conditions.hidden_ids(_, limited) returned outside {
@@ -134,8 +134,8 @@ fn report(edit tx: Tx, view: View, choices: Choices) -> Report {
     }
   }
 
-  condition = conditions.read(choices.condition, choices.system, Clock.now())
-  condition.check(view)  // A refusal shouldn't wait for a slow share.
+  // This comes first, since a refusal shouldn't wait for a slow share.
+  condition = conditions.read(choices.condition, choices.system, view, Clock.now())
   hidden = conditions.hidden_ids(edit tx, view)
   accepted = conditions.accepted_ids(edit tx, view, hidden.keys(), condition)
   log = tx.all<Logged>("select * from {view.ascents}")
