@@ -1,7 +1,7 @@
 # Notes
 
 ## Open questions about the spec
-- **Should a coach's `left_out` count the routes that the share leaves out?** We say no. The ticket counts every sent route, but that would tell a coach how many are kept from them, and rule 7 outranks it. So under a share with a condition, all three numbers cover just the routes that it accepts, and can add up to less than the climber's own. Under a share with no condition, the coach gets the climber's numbers.
+None.
 
 ## Rules that must always hold
 1. A route counts once in my pyramid, at the date of my first clean ascent of it.
@@ -76,3 +76,10 @@
 - A text on the left of `like` may be no longer than a name.
 - `contains` has no limit of its own, and a pyramid is allowed three minutes instead.
 - A download needn't be small enough to import. A larger one is cut between days.
+- A coach's `left_out` doesn't count the routes that the share leaves out. So under a share with a condition, the three numbers can add up to less than the climber's own.
+- What a coach is sent (rule 7) doesn't include how long a reply takes.
+- A coach's sheet doesn't say that a share's condition limits it.
+- `contains` and `like` don't check the spelling of a style, so `not style contains "top rope"` hides nothing.
+- "Et puis…" and "Et puis..." are two names.
+- A lone `"` in a sheet opens a quoted cell, even if it was meant as a ditto mark.
+- Several members' costly conditions can together keep the database busy for others.

@@ -1,4 +1,5 @@
 # Reviews
+Bugs 1 to 5 below have been fixed, and the owner has answered the questions. README.md and NOTES.md say what holds now.
 
 ## 2027-01-07, at fb85583
 Three bugs, each seen on the built server with Postgres 15.
