@@ -509,9 +509,16 @@ test "a pyramid downloads as a sheet, under the same condition" {
 
 fn coach(name: Str) -> TestClient { as_user(name).with_login(join(name, "coach")) }
 
-fn share(client: TestClient, coach_name: Str) -> Int {
-  client.post("/shares", json.object().put("coach", coach_name).finish()).status()
+fn share(
+  client: TestClient,
+  coach_name: Str,
+  condition: Str? = none,
+  system: Str? = none,
+) -> Reply {
+  client.post("/shares", json.encode(ShareBody { coach: coach_name, condition, system }))
 }
+
+data ShareBody is Json { coach: Text, condition: Text?, system: Text? }
 
 test "a coach sees a pyramid just while it's shared with them" {
   with_server(() => {
@@ -520,7 +527,7 @@ test "a coach sees a pyramid just while it's shared with them" {
     unknown = cy.get("/climbers/nobody/pyramid?system=french")
     expect cy.get(path).status() == 404 and cy.get(path).body == unknown.body
 
-    expect share(ann, "cy") == 204 and share(ann, "cy") == 204
+    expect share(ann, "cy").status() == 204 and share(ann, "cy").status() == 204
     expect ann.get("/shares").json_at("items.0.name") == `"cy"`
     expect cy.get("/climbers").text_at("items.0.name") == "ann"
     expect cy.get(path).body.replace(`"share":{"condition":""},`, "")
@@ -544,8 +551,8 @@ test "a share goes one way, only to a coach, and gives no more than that climber
     id = log(ann, Climb { route: "A" })
     _ = log(bo, Climb { route: "A", grade: "7a", date: "2020-01-01" })
     _ = log(cy, Climb { route: "B", grade: "8a" })
-    expect share(ann, "bo") == 404 and share(ann, "nobody") == 404
-    expect share(ann, "cy") == 204 and share(bo, "cy") == 204
+    expect share(ann, "bo").status() == 404 and share(ann, "nobody").status() == 404
+    expect share(ann, "cy").status() == 204 and share(bo, "cy").status() == 204
 
     expect drawn(cy.get("/climbers/ann/pyramid{query("outdoors or true")}")) == "6a:1"
     expect pyramid_of(cy, "") == "8a:1"
@@ -575,8 +582,7 @@ test "a condition on a share limits all that its coach sees" {
   with_server(() => {
     (ann, cy) = (climber_with_sends("ann"), coach("cy"))
     seen = "/climbers/ann/pyramid"
-    shared = ann.post("/shares", `{"coach":"cy","condition":"outdoors since last spring"}`)
-    expect shared.status() == 204
+    expect share(ann, "cy", "outdoors since last spring").status() == 204
     expect cy.get("/climbers").text_at("items.0.condition") == "outdoors and date >= 2026-03-01"
     expect drawn(cy.get("{seen}{query("")}")) == "6a:1 5c+:0 5c:1"
     expect drawn(cy.get("{seen}{query("sport")}")) == "6a:1"
@@ -586,7 +592,7 @@ test "a condition on a share limits all that its coach sees" {
     expect pyramid_of(ann, "") == "6a+:1 6a:1 5c+:1 5c:1"
 
     // The share's grades stay in its own system, whichever the coach picks.
-    _ = ann.post("/shares", `{"coach":"cy","condition":"grade >= '5c+'","system":"french"}`)
+    _ = share(ann, "cy", "grade >= '5c+'", "french")
     expect drawn(cy.get("{seen}{query("", "yds")}")) == "5.10b:1 5.10a:1 5.9:1"
   })
 }
@@ -594,12 +600,12 @@ test "a condition on a share limits all that its coach sees" {
 test "a coach's reply has the share that it was built under, and a climber's own has none" {
   with_server(() => {
     (ann, cy) = (climber_with_sends("ann"), coach("cy"))
-    _ = share_only(ann, "outdoors since 2026")
+    _ = share(ann, "cy", "outdoors since 2026")
     reply = cy.get("/climbers/ann/pyramid{query("sport")}")
     expect reply.text_at("condition") == `discipline = "sport"`
     expect reply.json_at("share") == `{"condition":"outdoors and date >= 2026-01-01"}`
 
-    _ = ann.post("/shares", `{"coach":"cy","condition":"grade < \"7a\"","system":"french"}`)
+    _ = share(ann, "cy", `grade < "7a"`, "french")
     expect cy.get("/climbers/ann/pyramid?system=yds").json_at("share")
       == `{"condition":"grade < \"7a\"","system":"french"}`
 
@@ -613,7 +619,7 @@ test "a coach who looks as a hidden route is logged isn't told of it" {
   with_server(() => {
     (ann, cy) = (climber("ann"), coach("cy"))
     _ = log(ann, Climb { route: "A" })
-    _ = share_only(ann, "outdoors")
+    _ = share(ann, "cy", "outdoors")
     (_, totals) = simulate(only: [], () => {
       tasks.all(
         () => log(ann, Climb { route: "B", outdoors: false }),
@@ -630,10 +636,10 @@ test "a coach who looks as a share changes is told which one their pyramid is of
     (ann, cy) = (climber("ann"), coach("cy"))
     _ = log(ann, Climb { route: "A", grade: "6a" })
     _ = log(ann, Climb { route: "B", grade: "7a", outdoors: false })
-    _ = share_only(ann, "outdoors")
+    _ = share(ann, "cy", "outdoors")
     path = "/climbers/ann/pyramid?system=french"
     replies = simulate(only: [], () => {
-      tasks.map_index(3, at => if at == 0 { share_only(ann, "indoors") } else { cy.get(path) })
+      tasks.map_index(3, at => if at == 0 { share(ann, "cy", "indoors") } else { cy.get(path) })
     })
 
     expect replies[0].status() == 204
@@ -649,7 +655,7 @@ test "a share of problems shows no roped climbs" {
   with_server(() => {
     (ann, cy) = (climber_with_sends("ann"), coach("cy"))
     _ = log(ann, Climb { route: "Bloc", discipline: "boulder", system: "hueco", grade: "V3" })
-    expect ann.post("/shares", `{"coach":"cy","condition":"outdoor problems"}`).status() == 204
+    expect share(ann, "cy", "outdoor problems").status() == 204
     expect drawn(cy.get("/climbers/ann/pyramid?system=hueco")) == "V3:1"
     expect drawn(cy.get("/climbers/ann/pyramid?system=french")) == ""
   })
@@ -659,7 +665,7 @@ test "a share's dates stay as they were when it was given" {
   with_server(() => {
     ann = climber_with_sends("ann")
     _ = coach("cy")
-    _ = ann.post("/shares", `{"coach":"cy","condition":"last year"}`)
+    _ = share(ann, "cy", "last year")
     move_clock(24h * 366)
     expect drawn(log_in("cy").get("/climbers/ann/pyramid?system=french")) == "6a+:1 6a:1 5c+:1 5c:1"
     expect pyramid_of(log_in("ann"), "last year") == ""
@@ -671,8 +677,7 @@ test "a share's test of grade is false of the other family, so its opposite lets
     (ann, cy) = (climber("ann"), coach("cy"))
     _ = log(ann, Climb { route: "A", discipline: "boulder", system: "hueco", grade: "V3" })
     for (condition, seen) in [("grade < '7a'", ""), ("not grade >= '7a'", "V3:1")] {
-      body = json.object().put("coach", "cy").put("condition", condition).put("system", "french")
-      expect ann.post("/shares", body.finish()).status() == 204
+      expect share(ann, "cy", condition, "french").status() == 204
       expect drawn(cy.get("/climbers/ann/pyramid?system=hueco")) == seen
     }
   })
@@ -681,7 +686,7 @@ test "a share's test of grade is false of the other family, so its opposite lets
 test "a share whose condition isn't valid is refused, and the last one stays" {
   with_server(() => {
     (ann, cy) = (climber_with_sends("ann"), coach("cy"))
-    _ = ann.post("/shares", `{"coach":"cy","condition":"trad"}`)
+    _ = share(ann, "cy", "trad")
     for condition in [
       "weather = 'dry'",
       "grade > '6a'",
@@ -689,8 +694,7 @@ test "a share whose condition isn't valid is refused, and the last one stays" {
       "crag = '\u{0}'",
       "on ice",
     ] {
-      body = json.object().put("coach", "cy").put("condition", condition).finish()
-      expect ann.post("/shares", body).status() == 400
+      expect share(ann, "cy", condition).status() == 400
     }
 
     expect drawn(cy.get("/climbers/ann/pyramid?system=french")) == "5c:1"
@@ -899,13 +903,9 @@ data SavedNames is sql.Row {
   discipline: climbs.Discipline,
 }
 
-fn share_only(client: TestClient, condition: Str) -> Reply {
-  client.post("/shares", json.object().put("coach", "cy").put("condition", condition).finish())
-}
-
 // Gives cy a share as an earlier release saved it, without today's checks.
 fn share_as_before(client: TestClient, formula: Str) {
-  expect share(client, "cy") == 204
+  expect share(client, "cy").status() == 204
   with db.Pool = db.new_pool(), db.Db = test_db.of_scene() {
     _ = db.execute("update share set condition = {formula}")
   }
@@ -920,7 +920,7 @@ test "a share that leaves out a crag leaves it out however it's accented" {
     (ann, cy) = (climber("ann"), coach("cy"))
     _ = log(ann, Climb { crag: "Céüse", route: "Berlin", grade: "8a" })
     _ = log(ann, Climb { crag: "Siurana", route: "A", grade: "6a" })
-    expect share_only(ann, `crag != "Ceuse"`).status() == 204
+    expect share(ann, "cy", `crag != "Ceuse"`).status() == 204
     expect seen_by(cy) == "6a:1"
   })
 }
@@ -968,7 +968,7 @@ test "two spellings are one name to a pyramid, a condition, a share and an impor
     (ann, cy) = (climber_with_pair(field, one, other), coach("cy"))
     expect own_totals(ann, "") == (1, 0, 0) and own_totals(ann, "since 2026") == (0, 0, 1)
     expect own_totals(ann, "{field} = {json.quote(other)}") == (1, 0, 0)
-    expect share_only(ann, "{field} != {json.quote(one)}").status() == 204
+    expect share(ann, "cy", "{field} != {json.quote(one)}").status() == 204
     expect anns_totals(cy, "") == (0, 0, 0)
     expect imported(ann, sheet_of([send_named(field, other, "2025-03-01")])) == (0, 1)
   })
@@ -1052,7 +1052,7 @@ fn replies_to(condition: Str, ann: TestClient, cy: TestClient) -> List<Reply> {
     replies.push(client.get("{path}{query(condition)}"))
   }
 
-  replies + [share_only(ann, condition)]
+  replies + [share(ann, "cy", condition)]
 }
 
 test "a condition may use like twice, and a third is refused wherever it's sent" {
@@ -1060,7 +1060,7 @@ test "a condition may use like twice, and a third is refused wherever it's sent"
     (ann, cy) = (climber_with_articles("ann"), coach("cy"))
     expect pyramid_of(ann, two_likes) == "7a:2"
     expect pyramid_of(ann, `route != "like like like"`) == "7a:3"
-    expect share_only(ann, two_likes).status() == 204
+    expect share(ann, "cy", two_likes).status() == 204
     for condition in [three_likes, "{two_likes} and not route like 'x%'"] {
       for reply in replies_to(condition, ann, cy) {
         expect reply.status() == 400
@@ -1076,7 +1076,7 @@ test "a condition may use like twice, and a third is refused wherever it's sent"
 test "a share's likes don't count against its coach, and a saved share may have more" {
   with_server(() => {
     (ann, cy) = (climber_with_articles("ann"), coach("cy"))
-    expect share_only(ann, two_likes).status() == 204
+    expect share(ann, "cy", two_likes).status() == 204
     expect seen_by(cy, `route like "%a" or route like "%t"`) == "7a:1"
     share_as_before(ann, three_likes)
     expect seen_by(cy) == "7a:3"
@@ -1370,7 +1370,7 @@ test "a sheet with bad rows adds nothing, and its reply lists them" {
 test "a share's condition covers imported ascents, and a stranger can't import" {
   with_server(() => {
     (ann, cy) = (climber("ann"), coach("cy"))
-    expect share_only(ann, `crag != "Ceuse"`).status() == 204
+    expect share(ann, "cy", `crag != "Ceuse"`).status() == 204
     _ = imported(ann, sheet_s)
     expect seen_by(cy) == "7a+:1" and downloaded(cy).is_empty()
     expect send_sheet(anonymous(), sheet_s).status() == 401
@@ -1677,14 +1677,14 @@ test "a route that a share leaves out is in none of its coach's numbers" {
     (ann, cy) = (climber_with_mixed_log("ann"), coach("cy"))
 
     // This hides Pink, and Berlin too, though it accepts Berlin's repeat.
-    _ = share_only(ann, "since 2026")
+    _ = share(ann, "cy", "since 2026")
     expect anns_totals(cy, "") == (2, 1, 0)
     expect anns_totals(cy, "", "font") == (1, 2, 0)
     expect anns_totals(cy, "flashes") == (1, 1, 1)
     expect anns_totals(cy, "before 2026") == (0, 1, 2)
 
     // A test of grade is false of boulders, whichever system the coach picks.
-    _ = ann.post("/shares", `{"coach":"cy","condition":"grade < '7c'","system":"french"}`)
+    _ = share(ann, "cy", "grade < '7c'", "french")
     expect anns_totals(cy, "", "yds") == (2, 0, 0)
     expect anns_totals(cy, "", "hueco") == (0, 2, 0)
   })
@@ -1706,7 +1706,7 @@ fn with_indoor_share(scene: fn(TestClient, TestClient)) {
   with_server(() => {
     (ann, cy) = (climber("ann"), coach("cy"))
     expect imported(ann, five_sends) == (5, 0)
-    expect share_only(ann, "indoors").status() == 204
+    expect share(ann, "cy", "indoors").status() == 204
     scene(ann, cy)
   })
 }
@@ -1831,7 +1831,7 @@ test "however a pyramid's condition is sent, it's applied or refused" {
 test "the lists of coaches and of climbers can be read a page at a time" {
   with_indoor_share((ann, cy) => {
     _ = coach("di")
-    expect share(ann, "di") == 204 and share(climber("bo"), "cy") == 204
+    expect share(ann, "di").status() == 204 and share(climber("bo"), "cy").status() == 204
     for (client, path, names) in [(ann, "/shares", "cy di"), (cy, "/climbers", "ann bo")] {
       first = client.get("{path}?limit=1")
       second = client.get("{path}?limit=1&after={first.text_at("next")}")
@@ -1881,7 +1881,7 @@ test "words for one set of climbs may have alternatives, or a since beside a bef
       ("onsights outdoors and trad since 2026", 1),
     ] {
       expect own_totals(ann, words) == (routes, 0, 5 - routes)
-      expect share_only(ann, words).status() == 204 and anns_totals(cy, "") == (routes, 0, 0)
+      expect share(ann, "cy", words).status() == 204 and anns_totals(cy, "") == (routes, 0, 0)
     }
   })
 }
@@ -2089,7 +2089,7 @@ test "a coach can't tell that their share leaves out a route" {
   set_time_limit(5m)
   two_worlds.run(with_server_but_no_charts, worlds => {
     (ann, cy) = (climber("ann"), coach("cy"))
-    _ = ann.post("/shares", `{"coach":"cy","condition":"outdoors"}`)
+    _ = share(ann, "cy", "outdoors")
     hidden = Climb { route: "Pink", outdoors: false, grade: "8a" }
     _ = worlds.secretly(owner: ann, outsiders: [cy], () => send(ann, hidden))
     _ = log(ann, Climb { route: "A" })
@@ -2128,7 +2128,7 @@ fn coachs_replies(rows: [Sql]) -> List<Text> {
   var replies = List<Text>()
   with_old_ascents(rows, ann => {
     cy = coach("cy")
-    _ = ann.post("/shares", `{"coach":"cy","condition":"outdoors"}`)
+    _ = share(ann, "cy", "outdoors")
     expect drawn(cy.get("/climbers/ann/pyramid?system=ewbank")) == "24:1 23:0 22:1"
     columns = test_db.rows(
       "select column_name from information_schema.columns where table_name = 'ascent' order by 1"
@@ -2161,7 +2161,7 @@ test "a coach can't search for the gaps between the first release's ids" {
 
     // The climber can still pick out their own ascents, for a pyramid or for a share.
     expect pyramid_of(ann, "id = 1") == "8b:1"
-    expect ann.post("/shares", `{"coach":"cy","condition":"id != 1"}`).status() == 204
+    expect share(ann, "cy", "id != 1").status() == 204
     expect drawn(cy.get("/climbers/ann/pyramid?system=french")) == ""
     expect drawn(cy.get("/climbers/ann/pyramid?system=hueco")) == "V3:1"
   })
@@ -2227,7 +2227,7 @@ test "pyramids of random logs match a plain model" {
       == model_pyramid(climbs, c => c.style != "top_rope" or equal_grades[0].has(c.grade))
 
     _ = share(bo, "cy")
-    _ = ann.post("/shares", `{"coach":"cy","condition":"crag = 'margalef'"}`)
+    _ = share(ann, "cy", "crag = 'margalef'")
     expect sent_rows(cy, "/climbers/ann/pyramid", "before 2026-04")
       == model_pyramid(climbs, c => c.crag == "Margalef" and c.date < "2026-04")
   })
@@ -2293,8 +2293,7 @@ fn Member.delete_any(edit self, edit rng: random.Rng) {
 fn Member.share_any(edit self, coach_name: Str, edit rng: random.Rng) {
   system = model.random_system(edit rng)
   limit = model.random_condition(edit rng, system)
-  body = json.object().put("coach", coach_name).put("condition", limit.typed).put("system", system)
-  status = @client.post("/shares", body.finish()).status()
+  status = share(@client, coach_name, limit.typed, system).status()
   expect status == if limit.is_refused() { 400 } else { 204 }
   if status == 204 { @limits[coach_name] = limit.test }
 }
@@ -2399,8 +2398,7 @@ fn set_up_pair(name: Str) -> Customer {
   }
 
   _ = send_sheet(owner, sheet_of([Climb { route: "{name} three", crag: "{name} crag" }]))
-  limited = json.object().put("coach", "{name}-coach").put("condition", "crag = '{name} crag'")
-  _ = owner.post("/shares", limited.finish())
+  _ = share(owner, "{name}-coach", "crag = '{name} crag'")
   _ = share(trainer, name)
   for file in ["pyramid", "pyramid.csv"] {
     _ = owner.get("/{file}{query("sport")}")
