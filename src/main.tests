@@ -165,8 +165,41 @@ test "when two ascents race for a log's last place, only one gets it" {
 
 // ## Pyramids
 
+fn query(condition: Str?, system: Str = "french") -> Text {
+  match condition {
+    some(typed) => "?system={system}&condition={typed.percent_encode()}"
+    none => "?system={system}"
+  }
+}
+
+fn own_pyramid(client: TestClient, condition: Str? = none, system: Str = "french") -> Reply {
+  client.get("/pyramid{query(condition, system)}")
+}
+
+fn own_pyramid_csv(client: TestClient, condition: Str? = none, system: Str = "french") -> Reply {
+  client.get("/pyramid.csv{query(condition, system)}")
+}
+
+fn shared_pyramid(
+  client: TestClient,
+  climber_name: Str,
+  condition: Str? = none,
+  system: Str = "french",
+) -> Reply {
+  client.get("/climbers/{climber_name}/pyramid{query(condition, system)}")
+}
+
+fn shared_pyramid_csv(
+  client: TestClient,
+  climber_name: Str,
+  condition: Str? = none,
+  system: Str = "french",
+) -> Reply {
+  client.get("/climbers/{climber_name}/pyramid.csv{query(condition, system)}")
+}
+
 // Returns a pyramid's levels, as in "6b:1 6a+:0 6a:2".
-fn drawn(reply: Reply) -> Text {
+fn levels_in(reply: Reply) -> Text {
   expect reply.status() == 200
   levels = List.filled_by(reply.int_at("levels.size"), at => {
     "{reply.text_at("levels.{at}.grade")}:{reply.int_at("levels.{at}.routes")}"
@@ -178,7 +211,7 @@ fn drawn(reply: Reply) -> Text {
 test "a pyramid has a climber's own sends, in the system that they pick" {
   with_server(() => {
     (ann, bo) = (climber("ann"), climber("bo"))
-    expect ann.get("/pyramid?system=yds").body
+    expect own_pyramid(ann, system: "yds").body
       == `{"system":"yds","condition":"","routes":0,"left_out":{"by_system":0,"by_condition":0},"levels":[]}`
 
     _ = log(ann, Climb { route: "A", grade: "6b" })
@@ -189,12 +222,12 @@ test "a pyramid has a climber's own sends, in the system that they pick" {
     _ = log(ann, Climb { route: "F", grade: "8a", style: "attempt" })
     _ = log(ann, Climb { route: "G", discipline: "boulder", system: "font", grade: "7A" })
     _ = log(bo, Climb { route: "A", grade: "9a", date: "2020-01-01" })
-    expect drawn(ann.get("/pyramid?system=french")) == "6b:1 6a+:0 6a:2"
-    expect drawn(ann.get("/pyramid?system=yds")) == "5.10c:1 5.10b:0 5.10a:2"
-    expect drawn(ann.get("/pyramid?system=hueco")) == "V6:1"
-    expect ann.get("/pyramid?system=french").int_at("routes") == 3
-    expect ann.get("/pyramid").status() == 400 and ann.get("/pyramid?system=uk").status() == 400
-    expect anonymous().get("/pyramid?system=french").status() == 401
+    expect levels_in(own_pyramid(ann)) == "6b:1 6a+:0 6a:2"
+    expect levels_in(own_pyramid(ann, system: "yds")) == "5.10c:1 5.10b:0 5.10a:2"
+    expect levels_in(own_pyramid(ann, system: "hueco")) == "V6:1"
+    expect own_pyramid(ann).int_at("routes") == 3
+    expect ann.get("/pyramid").status() == 400 and own_pyramid(ann, system: "uk").status() == 400
+    expect own_pyramid(anonymous()).status() == 401
   })
 }
 
@@ -203,10 +236,10 @@ test "a route counts once, and its next clean ascent takes over if the first is 
     ann = climber("ann")
     _ = log(ann, Climb { route: "La Rambla", date: "2026-06-01" })
     first = log(ann, Climb { crag: "siurana", route: "la  rambla", date: "2025-06-01" })
-    expect drawn(ann.get("/pyramid?system=french")) == "6a:1"
-    expect ann.get("/pyramid?system=french").text_at("levels.0.latest") == "2025-06-01"
+    expect levels_in(own_pyramid(ann)) == "6a:1"
+    expect own_pyramid(ann).text_at("levels.0.latest") == "2025-06-01"
     _ = ann.delete("/ascents/{first}")
-    expect ann.get("/pyramid?system=french").text_at("levels.0.latest") == "2026-06-01"
+    expect own_pyramid(ann).text_at("levels.0.latest") == "2026-06-01"
   })
 }
 
@@ -217,7 +250,7 @@ test "a route counts once, whether its quotes were typed on a phone or on a keyb
       _ = log(ann, Climb { route })
     }
 
-    expect pyramid_of(ann, "") == "6a:2"
+    expect levels_in(own_pyramid(ann)) == "6a:2"
   })
 }
 
@@ -266,9 +299,9 @@ test "a repeat of a route that the first release saved is still a repeat" {
   with_old_ascents(first_release_rows, ann => {
     _ = log(ann, Climb { crag: "Céüse", route: "L’Ami de Tout le Monde", grade: "8a" })
     _ = log(ann, Climb { crag: "CÉÜSE", route: "l'ami de tout  le monde", discipline: "trad" })
-    expect drawn(ann.get("/pyramid?system=french")) == "8b:1"
-    expect pyramid_of(ann, `crag = "Céüse" and route starts_with "L’Ami"`) == "8b:1"
-    expect pyramid_of(ann, `discipline = "sport" and style = "top_rope"`) == "8b:1"
+    expect levels_in(own_pyramid(ann)) == "8b:1"
+    expect levels_in(own_pyramid(ann, `crag = "Céüse" and route starts_with "L’Ami"`)) == "8b:1"
+    expect levels_in(own_pyramid(ann, `discipline = "sport" and style = "top_rope"`)) == "8b:1"
   })
 }
 
@@ -282,9 +315,9 @@ test "ascents that the first release saved on one day keep their order, ahead of
       date: "2025-07-01",
     })
 
-    expect pyramid_of(ann, "", "hueco") == "V3:1"
+    expect levels_in(own_pyramid(ann, system: "hueco")) == "V3:1"
     expect ann.delete("/ascents/901").status() == 204
-    expect pyramid_of(ann, "", "hueco") == "V2:1"
+    expect levels_in(own_pyramid(ann, system: "hueco")) == "V2:1"
   })
 }
 
@@ -311,7 +344,8 @@ const rows_with_curly_quotes: [Sql] = [
 test "a route that was saved with curly quotes is the one that's logged with straight ones" {
   with_old_ascents(rows_with_curly_quotes, ann => {
     _ = log(ann, Climb { route: "{"'".repeat(9)} {`"`.repeat(6)} 岩\\\u{1}" })
-    expect pyramid_of(ann, "") == "8b:1" and pyramid_of(ann, `route contains "'' "`) == "8b:1"
+    expect levels_in(own_pyramid(ann)) == "8b:1"
+      and levels_in(own_pyramid(ann, `route contains "'' "`)) == "8b:1"
 
     _ = log(ann, Climb {
       crag: "O'ahu",
@@ -321,8 +355,8 @@ test "a route that was saved with curly quotes is the one that's logged with str
       grade: "V1",
     })
 
-    expect pyramid_of(ann, "", "hueco") == "V3:1"
-    expect pyramid_of(ann, `crag = "O‘ahu"`, "hueco") == "V3:1"
+    expect levels_in(own_pyramid(ann, system: "hueco")) == "V3:1"
+    expect levels_in(own_pyramid(ann, `crag = "O‘ahu"`, "hueco")) == "V3:1"
   })
 }
 
@@ -338,13 +372,13 @@ test "of a day's clean ascents, the one logged first counts, wherever the databa
     ann = climber("ann")
     ids = ["6b", "6a", "7a", "6c"].map(grade => log(ann, Climb { route: "A", grade }))
     for id in ids.reversed() { move_row_to_end(id) }
-    expect pyramid_of(ann, "") == "6b:1"
-    expect pyramid_of(ann, `grade != "6b"`) == ""
+    expect levels_in(own_pyramid(ann)) == "6b:1"
+    expect levels_in(own_pyramid(ann, `grade != "6b"`)) == ""
 
     // A new ascent doesn't take the place that a deleted one has left.
     for id in ids[..2] { expect ann.delete("/ascents/{id}").status() == 204 }
     _ = log(ann, Climb { route: "A", grade: "5c" })
-    expect pyramid_of(ann, "") == "7a:1"
+    expect levels_in(own_pyramid(ann)) == "7a:1"
 
     var page = ann.get("/ascents?limit=1")
     var listed: List<Text> = [page.text_at("items.0.grade")]
@@ -365,7 +399,7 @@ test "ascents that are logged at once on one day are all kept, and the earliest 
       grade: ["6a", "6b", "6c", "7a"][at],
     }))
 
-    expect pyramid_of(ann, "") == "{ann.get("/ascents").text_at("items.3.grade")}:1"
+    expect levels_in(own_pyramid(ann)) == "{ann.get("/ascents").text_at("items.3.grade")}:1"
   })
 }
 
@@ -373,20 +407,12 @@ test "ascents of one route that are logged at once count once" {
   with_server(() => {
     ann = climber("ann")
     _ = tasks.map_index(4, at => log(ann, Climb { route: "A", date: "2026-06-0{4 - at}" }))
-    pyramid = ann.get("/pyramid?system=french")
-    expect drawn(pyramid) == "6a:1" and pyramid.text_at("levels.0.latest") == "2026-06-01"
+    pyramid = own_pyramid(ann)
+    expect levels_in(pyramid) == "6a:1" and pyramid.text_at("levels.0.latest") == "2026-06-01"
   })
 }
 
 // ## Conditions
-
-fn query(condition: Str, system: Str = "french") -> Text {
-  "?system={system}&condition={condition.percent_encode()}"
-}
-
-fn pyramid_of(client: TestClient, condition: Str, system: Str = "french") -> Text {
-  drawn(client.get("/pyramid{query(condition, system)}"))
-}
 
 // Each route has a grade of its own, so a pyramid shows which were counted.
 fn climber_with_sends(name: Str) -> TestClient {
@@ -406,30 +432,30 @@ fn climber_with_sends(name: Str) -> TestClient {
 test "a pyramid counts just the first clean ascents that its condition accepts" {
   with_server(() => {
     ann = climber_with_sends("ann")
-    expect pyramid_of(ann, " ") == "6a+:1 6a:1 5c+:1 5c:1"
-    expect pyramid_of(ann, `discipline = "sport" and outdoors`) == "6a:1 5c+:1"
-    expect pyramid_of(ann, `style in ("onsight", "flash")`) == "6a:1 5c+:0 5c:1"
-    expect pyramid_of(ann, `not outdoors or system = "yds"`) == "6a+:1 6a:0 5c+:0 5c:1"
-    expect pyramid_of(ann, `crag = "CÉÜSE"`) == "6a:1"
-    expect pyramid_of(ann, `route contains "INK"`) == "6a+:1"
-    expect pyramid_of(ann, `crag = "'; drop table ascent; --"`) == ""
-    expect pyramid_of(ann, "falls > 0 or rests > 0") == ""
+    expect levels_in(own_pyramid(ann, " ")) == "6a+:1 6a:1 5c+:1 5c:1"
+    expect levels_in(own_pyramid(ann, `discipline = "sport" and outdoors`)) == "6a:1 5c+:1"
+    expect levels_in(own_pyramid(ann, `style in ("onsight", "flash")`)) == "6a:1 5c+:0 5c:1"
+    expect levels_in(own_pyramid(ann, `not outdoors or system = "yds"`)) == "6a+:1 6a:0 5c+:0 5c:1"
+    expect levels_in(own_pyramid(ann, `crag = "CÉÜSE"`)) == "6a:1"
+    expect levels_in(own_pyramid(ann, `route contains "INK"`)) == "6a+:1"
+    expect levels_in(own_pyramid(ann, `crag = "'; drop table ascent; --"`)) == ""
+    expect levels_in(own_pyramid(ann, "falls > 0 or rests > 0")) == ""
 
     // The repeat of Old is in this period, but its first clean ascent isn't.
-    expect pyramid_of(ann, "date >= 2026-03-01") == "6a+:1 6a:1 5c+:0 5c:1"
+    expect levels_in(own_pyramid(ann, "date >= 2026-03-01")) == "6a+:1 6a:1 5c+:0 5c:1"
   })
 }
 
 test "a condition compares grades by difficulty, as the pyramid shows them" {
   with_server(() => {
     ann = climber_with_sends("ann")
-    expect pyramid_of(ann, `grade >= "5.10a"`, "yds") == "5.10b:1 5.10a:1"
-    expect pyramid_of(ann, `"5.10a" > grade`, "yds") == "5.9:2"
-    expect pyramid_of(ann, `grade > "5c" and grade <= "6A"`) == "6a:1 5c+:1"
-    expect pyramid_of(ann, `grade in ("5c", "6a+")`) == "6a+:1 6a:0 5c+:0 5c:1"
-    expect pyramid_of(ann, `grade != "6a+"`) == "6a:1 5c+:1 5c:1"
-    expect pyramid_of(ann, `grade < "1"`) == ""
-    expect pyramid_of(ann, "grade = 18", "ewbank") == "18:1"
+    expect levels_in(own_pyramid(ann, `grade >= "5.10a"`, "yds")) == "5.10b:1 5.10a:1"
+    expect levels_in(own_pyramid(ann, `"5.10a" > grade`, "yds")) == "5.9:2"
+    expect levels_in(own_pyramid(ann, `grade > "5c" and grade <= "6A"`)) == "6a:1 5c+:1"
+    expect levels_in(own_pyramid(ann, `grade in ("5c", "6a+")`)) == "6a+:1 6a:0 5c+:0 5c:1"
+    expect levels_in(own_pyramid(ann, `grade != "6a+"`)) == "6a:1 5c+:1 5c:1"
+    expect levels_in(own_pyramid(ann, `grade < "1"`)) == ""
+    expect levels_in(own_pyramid(ann, "grade = 18", "ewbank")) == "18:1"
   })
 }
 
@@ -456,17 +482,17 @@ test "a condition that names an unknown field, grade or choice is refused" {
       "{"not ".repeat(990)}outdoors",
       "{" ".repeat(4000)}outdoors",
     ]
-    for condition in refused { expect ann.get("/pyramid{query(condition)}").status() == 400 }
-    expect ann.get("/pyramid{query(`weather = "dry"`)}").contains("weather")
+    for condition in refused { expect own_pyramid(ann, condition).status() == 400 }
+    expect own_pyramid(ann, `weather = "dry"`).contains("weather")
   })
 }
 
 test "values at Postgres's limits don't break a condition" {
   with_server(() => {
     ann = climber_with_sends("ann")
-    expect ann.get("/pyramid{query("date > 0000-01-01")}").status() == 400  // It has no year 0.
+    expect own_pyramid(ann, "date > 0000-01-01").status() == 400  // It has no year 0.
     for condition in ["date > 0001-01-01", "date <= 9999-12-31", "falls < 99999999999999999999"] {
-      expect pyramid_of(ann, condition) == "6a+:1 6a:1 5c+:1 5c:1"
+      expect levels_in(own_pyramid(ann, condition)) == "6a+:1 6a:1 5c+:1 5c:1"
     }
   })
 }
@@ -474,34 +500,36 @@ test "values at Postgres's limits don't break a condition" {
 test "a condition can be in plain words, and the reply says how they were read" {
   with_server(() => {
     ann = climber_with_sends("ann")
-    reply = ann.get("/pyramid{query("sport routes outdoors since last spring without falls")}")
-    expect drawn(reply) == "6a:1"
+    reply = own_pyramid(ann, "sport routes outdoors since last spring without falls")
+    expect levels_in(reply) == "6a:1"
     expect reply.text_at("condition")
       == `discipline = "sport" and outdoors and date >= 2026-03-01 and falls = 0`
-    expect pyramid_of(ann, "onsights or flashes in 2026") == "6a:1 5c+:0 5c:1"
-    expect ann.get("/pyramid{query("sport routes on granite")}").text_at("code") == "unknown_words"
+    expect levels_in(own_pyramid(ann, "onsights or flashes in 2026")) == "6a:1 5c+:0 5c:1"
+    expect own_pyramid(ann, "sport routes on granite").text_at("code") == "unknown_words"
   })
 }
 
 // ## Sheets
 
-fn cells(reply: Reply) -> List<Text> {
+// Returns a sheet's header and its other rows, each with a | between its cells.
+fn csv_rows_in(reply: Reply) -> List<Text> {
   csv.rows(reply.body.trim_prefix("\u{feff}"), ',').map(row => row.join("|"))
 }
 
 test "a pyramid downloads as a sheet, under the same condition" {
   with_server(() => {
     ann = climber_with_sends("ann")
-    sheet = ann.get("/pyramid.csv{query("outdoors since last spring")}")
+    sheet = own_pyramid_csv(ann, "outdoors since last spring")
     expect sheet.header("content-type") == "text/csv; charset=utf-8"
     expect sheet.header("content-disposition").contains(`attachment; filename="pyramid-french.csv"`)
-    expect cells(sheet)
+    expect csv_rows_in(sheet)
       == ["Grade (french)|Routes|Latest first send", "6a|1|2026-03-01", "5c+|0|", "5c|1|2026-06-01"]
-    expect cells(ann.get("/pyramid.csv?system=font")) == ["Grade (font)|Routes|Latest first send"]
-    expect ann.get("/pyramid.csv{query("weather")}").status() == 400
+    expect csv_rows_in(own_pyramid_csv(ann, system: "font"))
+      == ["Grade (font)|Routes|Latest first send"]
+    expect own_pyramid_csv(ann, "weather").status() == 400
 
     _ = log(ann, Climb { route: "Slab", grade: "5b" })
-    expect cells(ann.get("/pyramid.csv?system=yds")).last() == "5.8|1|2026-06-01"
+    expect csv_rows_in(own_pyramid_csv(ann, system: "yds")).last() == "5.8|1|2026-06-01"
   })
 }
 
@@ -523,25 +551,27 @@ data ShareBody is Json { coach: Text, condition: Text?, system: Text? }
 test "a coach sees a pyramid just while it's shared with them" {
   with_server(() => {
     (ann, cy, di) = (climber_with_sends("ann"), coach("cy"), coach("di"))
-    path = "/climbers/ann/pyramid?system=french"
-    unknown = cy.get("/climbers/nobody/pyramid?system=french")
-    expect cy.get(path).status() == 404 and cy.get(path).body == unknown.body
+    unknown = shared_pyramid(cy, "nobody")
+    expect shared_pyramid(cy, "ann").status() == 404
+      and shared_pyramid(cy, "ann").body == unknown.body
 
     expect share(ann, "cy").status() == 204 and share(ann, "cy").status() == 204
     expect ann.get("/shares").json_at("items.0.name") == `"cy"`
     expect cy.get("/climbers").text_at("items.0.name") == "ann"
-    expect cy.get(path).body.replace(`"share":{"condition":""},`, "")
-      == ann.get("/pyramid?system=french").body
-    expect drawn(cy.get("/climbers/ann/pyramid{query("trad", "yds")}")) == "5.9:1"
-    expect cy.get("/climbers/ann/pyramid.csv?system=yds").body
-      == ann.get("/pyramid.csv?system=yds").body
-    expect di.get(path).status() == 404 and di.get("/climbers").int_at("items.size") == 0
-    expect di.get("/climbers/ann/pyramid.csv?system=yds").status() == 404
+    expect shared_pyramid(cy, "ann").body.replace(`"share":{"condition":""},`, "")
+      == own_pyramid(ann).body
+    expect levels_in(shared_pyramid(cy, "ann", "trad", "yds")) == "5.9:1"
+    expect shared_pyramid_csv(cy, "ann", system: "yds").body
+      == own_pyramid_csv(ann, system: "yds").body
+    expect shared_pyramid(di, "ann").status() == 404
+      and di.get("/climbers").int_at("items.size") == 0
+    expect shared_pyramid_csv(di, "ann", system: "yds").status() == 404
     expect di.delete("/shares/cy").status() == 404
 
     expect ann.delete("/shares/cy").status() == 204
-    expect cy.get(path).status() == 404 and cy.get("/climbers").int_at("items.size") == 0
-    expect cy.get("/climbers/ann/pyramid.csv?system=yds").status() == 404
+    expect shared_pyramid(cy, "ann").status() == 404
+      and cy.get("/climbers").int_at("items.size") == 0
+    expect shared_pyramid_csv(cy, "ann", system: "yds").status() == 404
   })
 }
 
@@ -554,12 +584,12 @@ test "a share goes one way, only to a coach, and gives no more than that climber
     expect share(ann, "bo").status() == 404 and share(ann, "nobody").status() == 404
     expect share(ann, "cy").status() == 204 and share(bo, "cy").status() == 204
 
-    expect drawn(cy.get("/climbers/ann/pyramid{query("outdoors or true")}")) == "6a:1"
-    expect pyramid_of(cy, "") == "8a:1"
+    expect levels_in(shared_pyramid(cy, "ann", "outdoors or true")) == "6a:1"
+    expect levels_in(own_pyramid(cy)) == "8a:1"
     expect cy.get("/ascents").int_at("items.size") == 1
     expect cy.delete("/ascents/{id}").status() == 404
-    expect ann.get("/climbers/cy/pyramid?system=french").status() == 404
-    expect ann.get("/climbers/bo/pyramid?system=french").status() == 404
+    expect shared_pyramid(ann, "cy").status() == 404
+    expect shared_pyramid(ann, "bo").status() == 404
   })
 }
 
@@ -568,32 +598,34 @@ test "a coach who looks as a share ends gets the whole pyramid or none of it" {
     (ann, cy) = (climber("ann"), coach("cy"))
     _ = log(ann, Climb { route: "A" })
     _ = share(ann, "cy")
-    path = "/climbers/ann/pyramid?system=french"
     replies = simulate(only: [], () => {
-      tasks.map_index(2, at => if at == 0 { cy.get(path) } else { ann.delete("/shares/cy") })
+      tasks.map_index(2, at => if at == 0 {
+        shared_pyramid(cy, "ann")
+      } else {
+        ann.delete("/shares/cy")
+      })
     })
 
-    expect replies[0].status() == 404 or drawn(replies[0]) == "6a:1"
-    expect replies[1].status() == 204 and cy.get(path).status() == 404
+    expect replies[0].status() == 404 or levels_in(replies[0]) == "6a:1"
+    expect replies[1].status() == 204 and shared_pyramid(cy, "ann").status() == 404
   })
 }
 
 test "a condition on a share limits all that its coach sees" {
   with_server(() => {
     (ann, cy) = (climber_with_sends("ann"), coach("cy"))
-    seen = "/climbers/ann/pyramid"
     expect share(ann, "cy", "outdoors since last spring").status() == 204
     expect cy.get("/climbers").text_at("items.0.condition") == "outdoors and date >= 2026-03-01"
-    expect drawn(cy.get("{seen}{query("")}")) == "6a:1 5c+:0 5c:1"
-    expect drawn(cy.get("{seen}{query("sport")}")) == "6a:1"
-    expect drawn(cy.get("{seen}{query("indoors")}")) == ""
-    expect drawn(cy.get("{seen}{query("not outdoors or true")}")) == "6a:1 5c+:0 5c:1"
-    expect cells(cy.get("{seen}.csv{query("")}")).size == 4
-    expect pyramid_of(ann, "") == "6a+:1 6a:1 5c+:1 5c:1"
+    expect levels_in(shared_pyramid(cy, "ann")) == "6a:1 5c+:0 5c:1"
+    expect levels_in(shared_pyramid(cy, "ann", "sport")) == "6a:1"
+    expect levels_in(shared_pyramid(cy, "ann", "indoors")) == ""
+    expect levels_in(shared_pyramid(cy, "ann", "not outdoors or true")) == "6a:1 5c+:0 5c:1"
+    expect csv_rows_in(shared_pyramid_csv(cy, "ann")).size == 4
+    expect levels_in(own_pyramid(ann)) == "6a+:1 6a:1 5c+:1 5c:1"
 
     // The share's grades stay in its own system, whichever the coach picks.
     _ = share(ann, "cy", "grade >= '5c+'", "french")
-    expect drawn(cy.get("{seen}{query("", "yds")}")) == "5.10b:1 5.10a:1 5.9:1"
+    expect levels_in(shared_pyramid(cy, "ann", system: "yds")) == "5.10b:1 5.10a:1 5.9:1"
   })
 }
 
@@ -601,17 +633,17 @@ test "a coach's reply has the share that it was built under, and a climber's own
   with_server(() => {
     (ann, cy) = (climber_with_sends("ann"), coach("cy"))
     _ = share(ann, "cy", "outdoors since 2026")
-    reply = cy.get("/climbers/ann/pyramid{query("sport")}")
+    reply = shared_pyramid(cy, "ann", "sport")
     expect reply.text_at("condition") == `discipline = "sport"`
     expect reply.json_at("share") == `{"condition":"outdoors and date >= 2026-01-01"}`
 
     _ = share(ann, "cy", `grade < "7a"`, "french")
-    expect cy.get("/climbers/ann/pyramid?system=yds").json_at("share")
+    expect shared_pyramid(cy, "ann", system: "yds").json_at("share")
       == `{"condition":"grade < \"7a\"","system":"french"}`
 
     _ = share(ann, "cy")
-    expect cy.get("/climbers/ann/pyramid?system=french").json_at("share") == `{"condition":""}`
-    expect not ann.get("/pyramid?system=french").contains("share")
+    expect shared_pyramid(cy, "ann").json_at("share") == `{"condition":""}`
+    expect not own_pyramid(ann).contains("share")
   })
 }
 
@@ -623,7 +655,7 @@ test "a coach who looks as a hidden route is logged isn't told of it" {
     (_, totals) = simulate(only: [], () => {
       tasks.all(
         () => log(ann, Climb { route: "B", outdoors: false }),
-        () => List.filled_by(3, _ => anns_totals(cy, "")),
+        () => List.filled_by(3, _ => totals_in(shared_pyramid(cy, "ann"))),
       )
     })
 
@@ -637,14 +669,17 @@ test "a coach who looks as a share changes is told which one their pyramid is of
     _ = log(ann, Climb { route: "A", grade: "6a" })
     _ = log(ann, Climb { route: "B", grade: "7a", outdoors: false })
     _ = share(ann, "cy", "outdoors")
-    path = "/climbers/ann/pyramid?system=french"
     replies = simulate(only: [], () => {
-      tasks.map_index(3, at => if at == 0 { share(ann, "cy", "indoors") } else { cy.get(path) })
+      tasks.map_index(3, at => if at == 0 {
+        share(ann, "cy", "indoors")
+      } else {
+        shared_pyramid(cy, "ann")
+      })
     })
 
     expect replies[0].status() == 204
     for reply in replies[1..] {
-      seen = "{reply.text_at("share.condition")}: {drawn(reply)}"
+      seen = "{reply.text_at("share.condition")}: {levels_in(reply)}"
       expect seen is "outdoors: 6a:1" | "not outdoors: 7a:1"
       expect totals_in(reply) == (1, 0, 0)
     }
@@ -656,8 +691,8 @@ test "a share of problems shows no roped climbs" {
     (ann, cy) = (climber_with_sends("ann"), coach("cy"))
     _ = log(ann, Climb { route: "Bloc", discipline: "boulder", system: "hueco", grade: "V3" })
     expect share(ann, "cy", "outdoor problems").status() == 204
-    expect drawn(cy.get("/climbers/ann/pyramid?system=hueco")) == "V3:1"
-    expect drawn(cy.get("/climbers/ann/pyramid?system=french")) == ""
+    expect levels_in(shared_pyramid(cy, "ann", system: "hueco")) == "V3:1"
+    expect levels_in(shared_pyramid(cy, "ann")) == ""
   })
 }
 
@@ -667,8 +702,9 @@ test "a share's dates stay as they were when it was given" {
     _ = coach("cy")
     _ = share(ann, "cy", "last year")
     move_clock(24h * 366)
-    expect drawn(log_in("cy").get("/climbers/ann/pyramid?system=french")) == "6a+:1 6a:1 5c+:1 5c:1"
-    expect pyramid_of(log_in("ann"), "last year") == ""
+    expect levels_in(log_in("cy").get("/climbers/ann/pyramid?system=french"))
+      == "6a+:1 6a:1 5c+:1 5c:1"
+    expect levels_in(own_pyramid(log_in("ann"), "last year")) == ""
   })
 }
 
@@ -678,7 +714,7 @@ test "a share's test of grade is false of the other family, so its opposite lets
     _ = log(ann, Climb { route: "A", discipline: "boulder", system: "hueco", grade: "V3" })
     for (condition, seen) in [("grade < '7a'", ""), ("not grade >= '7a'", "V3:1")] {
       expect share(ann, "cy", condition, "french").status() == 204
-      expect drawn(cy.get("/climbers/ann/pyramid?system=hueco")) == seen
+      expect levels_in(shared_pyramid(cy, "ann", system: "hueco")) == seen
     }
   })
 }
@@ -697,7 +733,7 @@ test "a share whose condition isn't valid is refused, and the last one stays" {
       expect share(ann, "cy", condition).status() == 400
     }
 
-    expect drawn(cy.get("/climbers/ann/pyramid?system=french")) == "5c:1"
+    expect levels_in(shared_pyramid(cy, "ann")) == "5c:1"
   })
 }
 
@@ -712,10 +748,10 @@ test "a route counts once with or without its accents, and its names are shown a
     ann = climber("ann")
     _ = log(ann, berlin_at("Céüse", "2025-06-01"))
     _ = log(ann, berlin_at("Ceuse", "2026-06-01"))
-    expect rows_of(ann.get("/pyramid?system=french")) == ["7a|1|2025-06-01"]
-    expect pyramid_of(ann, "since 2026") == ""
+    expect dated_levels_in(own_pyramid(ann)) == ["7a|1|2025-06-01"]
+    expect levels_in(own_pyramid(ann, "since 2026")) == ""
     for condition in [`crag = "ceuse"`, `crag contains "ÉU"`, `crag like "c_us_"`] {
-      expect pyramid_of(ann, condition) == "7a:1"
+      expect levels_in(own_pyramid(ann, condition)) == "7a:1"
     }
 
     listed = ann.get("/ascents")
@@ -739,9 +775,9 @@ test "a long dash or an invisible character doesn't make another route, but anot
   with_server(() => {
     ann = climber("ann")
     for crag in [one, other] { _ = log(ann, berlin_at(crag)) }
-    expect pyramid_of(ann, "") == "7a:{crags}"
-    expect pyramid_of(ann, "crag = '{other}'") == "7a:1"
-    expect pyramid_of(ann, "crag != '{other}'") == if crags == 1 { "" } else { "7a:1" }
+    expect levels_in(own_pyramid(ann)) == "7a:{crags}"
+    expect levels_in(own_pyramid(ann, "crag = '{other}'")) == "7a:1"
+    expect levels_in(own_pyramid(ann, "crag != '{other}'")) == if crags == 1 { "" } else { "7a:1" }
   })
 }
 
@@ -778,12 +814,12 @@ const rows_with_and_without_accents: [Sql] = [
 
 test "ascents that were saved with and without accents are of one route, and so is a new one" {
   with_old_ascents(rows_with_and_without_accents, ann => {
-    expect rows_of(ann.get("/pyramid?system=french")) == ["7a|1|2025-06-01"]
+    expect dated_levels_in(own_pyramid(ann)) == ["7a|1|2025-06-01"]
     _ = log(ann, berlin_at("CEÜSE", "2026-07-01"))
-    expect rows_of(ann.get("/pyramid?system=french")) == ["7a|1|2025-06-01"]
+    expect dated_levels_in(own_pyramid(ann)) == ["7a|1|2025-06-01"]
     expect ann.get("/ascents").text_at("items.2.crag") == "Céüse"
     expect ann.delete("/ascents/1").status() == 204
-    expect rows_of(ann.get("/pyramid?system=french")) == ["7a+|1|2026-06-01"]
+    expect dated_levels_in(own_pyramid(ann)) == ["7a+|1|2026-06-01"]
   })
 }
 
@@ -903,16 +939,12 @@ data SavedNames is sql.Row {
   discipline: climbs.Discipline,
 }
 
-// Gives cy a share as an earlier release saved it, without today's checks.
-fn share_as_before(client: TestClient, formula: Str) {
-  expect share(client, "cy").status() == 204
+// Gives a share as an earlier release saved it, without today's checks.
+fn share_as_before(client: TestClient, coach_name: Str, formula: Str) {
+  expect share(client, coach_name).status() == 204
   with db.Pool = db.new_pool(), db.Db = test_db.of_scene() {
     _ = db.execute("update share set condition = {formula}")
   }
-}
-
-fn seen_by(client: TestClient, condition: Str = "") -> Text {
-  drawn(client.get("/climbers/ann/pyramid{query(condition)}"))
 }
 
 test "a share that leaves out a crag leaves it out however it's accented" {
@@ -921,7 +953,7 @@ test "a share that leaves out a crag leaves it out however it's accented" {
     _ = log(ann, Climb { crag: "Céüse", route: "Berlin", grade: "8a" })
     _ = log(ann, Climb { crag: "Siurana", route: "A", grade: "6a" })
     expect share(ann, "cy", `crag != "Ceuse"`).status() == 204
-    expect seen_by(cy) == "6a:1"
+    expect levels_in(shared_pyramid(cy, "ann")) == "6a:1"
   })
 }
 
@@ -930,8 +962,8 @@ test "a saved share leaves out a saved ascent, however either is accented" {
     cy = coach("cy")
     _ = log(ann, Climb { crag: "Siurana", route: "A", grade: "6a" })
     for formula in [`crag != "Ceuse"`, `crag != "Céüse"`] {
-      share_as_before(ann, formula)
-      expect seen_by(cy) == "6a:1"
+      share_as_before(ann, "cy", formula)
+      expect levels_in(shared_pyramid(cy, "ann")) == "6a:1"
     }
   })
 }
@@ -966,10 +998,11 @@ test "two spellings are one name to a pyramid, a condition, a share and an impor
   ((one, other), field) = (each(respellings), each("route", "crag"))
   with_server(() => {
     (ann, cy) = (climber_with_pair(field, one, other), coach("cy"))
-    expect own_totals(ann, "") == (1, 0, 0) and own_totals(ann, "since 2026") == (0, 0, 1)
-    expect own_totals(ann, "{field} = {json.quote(other)}") == (1, 0, 0)
+    expect totals_in(own_pyramid(ann)) == (1, 0, 0)
+      and totals_in(own_pyramid(ann, "since 2026")) == (0, 0, 1)
+    expect totals_in(own_pyramid(ann, "{field} = {json.quote(other)}")) == (1, 0, 0)
     expect share(ann, "cy", "{field} != {json.quote(one)}").status() == 204
-    expect anns_totals(cy, "") == (0, 0, 0)
+    expect totals_in(shared_pyramid(cy, "ann")) == (0, 0, 0)
     expect imported(ann, sheet_of([send_named(field, other, "2025-03-01")])) == (0, 1)
   })
 }
@@ -983,7 +1016,7 @@ test "other spaces, signs and letters still make another name" {
     ("Œil", "Oeil"),
   )
   with_server(() => {
-    expect pyramid_of(climber_with_pair("route", one, other), "") == "7a:2"
+    expect levels_in(own_pyramid(climber_with_pair("route", one, other))) == "7a:2"
   })
 }
 
@@ -996,7 +1029,7 @@ test "a search sees the spaces between words, but not those beside punctuation" 
   )
   with_server(() => {
     ann = climber_with_pair("route", found, other)
-    expect rows_of(ann.get("/pyramid{query(search)}")) == ["7a|1|2025-03-01"]
+    expect dated_levels_in(own_pyramid(ann, search)) == ["7a|1|2025-03-01"]
   })
 }
 
@@ -1018,15 +1051,17 @@ test "two spellings that were saved as two routes become one, under a saved shar
   rows = [one, other].map(route => saved_by(folded_with_spaces, "Siurana", route, :sport))
   with_saved_names(steps_with_spaces, rows, () => {
     (ann, cy) = (owner_of_old_ascents(), coach("cy"))
-    share_as_before(ann, "route != {json.quote(one)}")
-    expect own_totals(ann, "") == (1, 0, 0) and anns_totals(cy, "") == (0, 0, 0)
+    share_as_before(ann, "cy", "route != {json.quote(one)}")
+    expect totals_in(own_pyramid(ann)) == (1, 0, 0)
+      and totals_in(shared_pyramid(cy, "ann")) == (0, 0, 0)
     expect downloaded(ann) == [
       send_named("route", one, "2025-03-01").cells(),
       send_named("route", other, "2026-03-01").cells(),
     ]
 
     for route in [one, other] { _ = log(ann, Climb { route }) }
-    expect own_totals(ann, "") == (1, 0, 0) and anns_totals(cy, "") == (0, 0, 0)
+    expect totals_in(own_pyramid(ann)) == (1, 0, 0)
+      and totals_in(shared_pyramid(cy, "ann")) == (0, 0, 0)
   })
 }
 
@@ -1044,22 +1079,23 @@ fn climber_with_articles(name: Str) -> TestClient {
   client
 }
 
-// Returns the replies from each route that takes a condition.
+// Sends the condition to each route that takes one: ann's pyramid, as she and cy ask for it, and
+// last her share with cy.
 fn replies_to(condition: Str, ann: TestClient, cy: TestClient) -> List<Reply> {
-  var replies = List<Reply>()
-  for path in pyramid_paths {
-    client = if path.starts_with("/climbers") { cy } else { ann }
-    replies.push(client.get("{path}{query(condition)}"))
-  }
-
-  replies + [share(ann, "cy", condition)]
+  [
+    own_pyramid(ann, condition),
+    own_pyramid_csv(ann, condition),
+    shared_pyramid(cy, "ann", condition),
+    shared_pyramid_csv(cy, "ann", condition),
+    share(ann, "cy", condition),
+  ]
 }
 
 test "a condition may use like twice, and a third is refused wherever it's sent" {
   with_server(() => {
     (ann, cy) = (climber_with_articles("ann"), coach("cy"))
-    expect pyramid_of(ann, two_likes) == "7a:2"
-    expect pyramid_of(ann, `route != "like like like"`) == "7a:3"
+    expect levels_in(own_pyramid(ann, two_likes)) == "7a:2"
+    expect levels_in(own_pyramid(ann, `route != "like like like"`)) == "7a:3"
     expect share(ann, "cy", two_likes).status() == 204
     for condition in [three_likes, "{two_likes} and not route like 'x%'"] {
       for reply in replies_to(condition, ann, cy) {
@@ -1069,7 +1105,7 @@ test "a condition may use like twice, and a third is refused wherever it's sent"
     }
 
     expect cy.get("/climbers").text_at("items.0.condition") == two_likes
-    expect seen_by(cy) == "7a:2"
+    expect levels_in(shared_pyramid(cy, "ann")) == "7a:2"
   })
 }
 
@@ -1077,10 +1113,10 @@ test "a share's likes don't count against its coach, and a saved share may have 
   with_server(() => {
     (ann, cy) = (climber_with_articles("ann"), coach("cy"))
     expect share(ann, "cy", two_likes).status() == 204
-    expect seen_by(cy, `route like "%a" or route like "%t"`) == "7a:1"
-    share_as_before(ann, three_likes)
-    expect seen_by(cy) == "7a:3"
-    expect seen_by(cy, `route like "%a" or route like "%t"`) == "7a:2"
+    expect levels_in(shared_pyramid(cy, "ann", `route like "%a" or route like "%t"`)) == "7a:1"
+    share_as_before(ann, "cy", three_likes)
+    expect levels_in(shared_pyramid(cy, "ann")) == "7a:3"
+    expect levels_in(shared_pyramid(cy, "ann", `route like "%a" or route like "%t"`)) == "7a:2"
   })
 }
 
@@ -1134,13 +1170,14 @@ test "a text on the left of like may be as long as a name, and a pattern may be 
     longest = "é".repeat(100)
     _ = log(ann, Climb { route: longest })
     _ = share(ann, "cy")
-    expect pyramid_of(ann, "'{longest}' like route and route like '%{longest}%'") == "6a:1"
+    expect levels_in(own_pyramid(ann, "'{longest}' like route and route like '%{longest}%'"))
+      == "6a:1"
     for reply in replies_to("outdoors or '{longest}e' not like route", ann, cy) {
       expect reply.status() == 400 and reply.text_at("error").contains("100 characters")
     }
 
-    share_as_before(ann, "'{longest}e' not like route")
-    expect seen_by(cy) == "6a:1"
+    share_as_before(ann, "cy", "'{longest}e' not like route")
+    expect levels_in(shared_pyramid(cy, "ann")) == "6a:1"
   })
 }
 
@@ -1237,9 +1274,9 @@ test "an imported sheet is in the pyramids and the download" {
   with_server(() => {
     ann = climber("ann")
     expect send_sheet(ann, sheet_s).body == `{"added":5,"skipped":0}`
-    expect rows_of(ann.get("/pyramid?system=french"))
+    expect dated_levels_in(own_pyramid(ann))
       == ["7c|1|2025-06-01", "7b+|0|", "7b|0|", "7a+|1|2026-05-02"]
-    expect pyramid_of(ann, "", "font") == "7A+:1"
+    expect levels_in(own_pyramid(ann, system: "font")) == "7A+:1"
 
     rows = csv.rows(sheet_s.replace("flash,,", "flash,0,0"), ',')
     expect downloaded(ann) == [rows[2], rows[3], rows[4], rows[5], rows[1]]
@@ -1292,9 +1329,9 @@ test "new rows count as logged in the sheet's order, after those that were there
     expect imported(ann, sheet_of(["7b", "7a", "7a+"].map(grade => Climb { ..berlin, grade })))
       == (2, 1)
     expect downloaded(ann).map(row => row[6]) == ["7a", "7b", "7a+"]
-    expect pyramid_of(ann, "") == "7a:1"
+    expect levels_in(own_pyramid(ann)) == "7a:1"
     expect ann.delete("/ascents/{first}").status() == 204
-    expect pyramid_of(ann, "") == "7b:1"
+    expect levels_in(own_pyramid(ann)) == "7b:1"
 
     // Of two matching rows, it's the earlier that's skipped.
     _ = imported(ann, sheet_of(["7b", "6a", "7b"].map(grade => Climb { ..berlin, grade })))
@@ -1372,7 +1409,7 @@ test "a share's condition covers imported ascents, and a stranger can't import" 
     (ann, cy) = (climber("ann"), coach("cy"))
     expect share(ann, "cy", `crag != "Ceuse"`).status() == 204
     _ = imported(ann, sheet_s)
-    expect seen_by(cy) == "7a+:1" and downloaded(cy).is_empty()
+    expect levels_in(shared_pyramid(cy, "ann")) == "7a+:1" and downloaded(cy).is_empty()
     expect send_sheet(anonymous(), sheet_s).status() == 401
   })
 }
@@ -1606,33 +1643,26 @@ fn totals_in(reply: Reply) -> (Int, Int, Int) {
   )
 }
 
-fn own_totals(client: TestClient, condition: Str, system: Str = "french") -> (Int, Int, Int) {
-  totals_in(client.get("/pyramid{query(condition, system)}"))
-}
-
-fn anns_totals(client: TestClient, condition: Str, system: Str = "french") -> (Int, Int, Int) {
-  totals_in(client.get("/climbers/ann/pyramid{query(condition, system)}"))
-}
-
 test "a pyramid says how many sent routes its system can't show" {
   with_server(() => {
     ann = climber("ann")
-    expect own_totals(ann, "") == (0, 0, 0)
+    expect totals_in(own_pyramid(ann)) == (0, 0, 0)
     _ = imported(ann, mixed_sheet)
-    expect own_totals(ann, "") == (3, 2, 0)
-    expect own_totals(ann, "", "font") == (2, 3, 0)
+    expect totals_in(own_pyramid(ann)) == (3, 2, 0)
+    expect totals_in(own_pyramid(ann, system: "font")) == (2, 3, 0)
   })
 }
 
 test "of the other sent routes, a pyramid says how many its condition rejects" {
   with_server(() => {
     ann = climber_with_mixed_log("ann")
-    expect own_totals(ann, "since 2026") == (2, 2, 1)
-    expect own_totals(ann, "since 2026", "hueco") == (1, 3, 1)
-    expect own_totals(ann, "redpoints") == (1, 2, 2)
-    expect own_totals(ann, "boulders") == (0, 2, 3) and pyramid_of(ann, "boulders") == ""
-    expect own_totals(ann, `grade >= "5.12c"`, "yds") == (2, 2, 1)
-    expect own_totals(ann, "falls > 0", "yds") == (0, 2, 3)
+    expect totals_in(own_pyramid(ann, "since 2026")) == (2, 2, 1)
+    expect totals_in(own_pyramid(ann, "since 2026", "hueco")) == (1, 3, 1)
+    expect totals_in(own_pyramid(ann, "redpoints")) == (1, 2, 2)
+    expect totals_in(own_pyramid(ann, "boulders")) == (0, 2, 3)
+      and levels_in(own_pyramid(ann, "boulders")) == ""
+    expect totals_in(own_pyramid(ann, `grade >= "5.12c"`, "yds")) == (2, 2, 1)
+    expect totals_in(own_pyramid(ann, "falls > 0", "yds")) == (0, 2, 3)
   })
 }
 
@@ -1641,7 +1671,7 @@ test "what's left out follows the log, as a first ascent is deleted and a projec
     ann = climber_with_mixed_log("ann")
     oldest = ann.get("/ascents").int_at("items.9.id")  // Berlin, in 2025
     expect ann.delete("/ascents/{oldest}").status() == 204
-    expect own_totals(ann, "since 2026") == (3, 2, 0)
+    expect totals_in(own_pyramid(ann, "since 2026")) == (3, 2, 0)
 
     _ = log(ann, Climb {
       crag: "Bishop",
@@ -1652,7 +1682,7 @@ test "what's left out follows the log, as a first ascent is deleted and a projec
       date: "2026-05-07",
     })
 
-    expect own_totals(ann, "since 2026") == (3, 3, 0)
+    expect totals_in(own_pyramid(ann, "since 2026")) == (3, 3, 0)
   })
 }
 
@@ -1660,9 +1690,9 @@ test "a coach is told what's left out too, and nobody's sheet has it" {
   with_server(() => {
     (ann, cy) = (climber_with_mixed_log("ann"), coach("cy"))
     _ = share(ann, "cy")
-    expect anns_totals(cy, "since 2026") == (2, 2, 1)
-    for (client, path) in [(ann, "/pyramid.csv"), (cy, "/climbers/ann/pyramid.csv")] {
-      expect cells(client.get("{path}{query("since 2026")}")) == [
+    expect totals_in(shared_pyramid(cy, "ann", "since 2026")) == (2, 2, 1)
+    for sheet in [own_pyramid_csv(ann, "since 2026"), shared_pyramid_csv(cy, "ann", "since 2026")] {
+      expect csv_rows_in(sheet) == [
         "Grade (french)|Routes|Latest first send",
         "7b+|1|2026-04-04",
         "7b|0|",
@@ -1678,15 +1708,15 @@ test "a route that a share leaves out is in none of its coach's numbers" {
 
     // This hides Pink, and Berlin too, though it accepts Berlin's repeat.
     _ = share(ann, "cy", "since 2026")
-    expect anns_totals(cy, "") == (2, 1, 0)
-    expect anns_totals(cy, "", "font") == (1, 2, 0)
-    expect anns_totals(cy, "flashes") == (1, 1, 1)
-    expect anns_totals(cy, "before 2026") == (0, 1, 2)
+    expect totals_in(shared_pyramid(cy, "ann")) == (2, 1, 0)
+    expect totals_in(shared_pyramid(cy, "ann", system: "font")) == (1, 2, 0)
+    expect totals_in(shared_pyramid(cy, "ann", "flashes")) == (1, 1, 1)
+    expect totals_in(shared_pyramid(cy, "ann", "before 2026")) == (0, 1, 2)
 
     // A test of grade is false of boulders, whichever system the coach picks.
     _ = share(ann, "cy", "grade < '7c'", "french")
-    expect anns_totals(cy, "", "yds") == (2, 0, 0)
-    expect anns_totals(cy, "", "hueco") == (0, 2, 0)
+    expect totals_in(shared_pyramid(cy, "ann", system: "yds")) == (2, 0, 0)
+    expect totals_in(shared_pyramid(cy, "ann", system: "hueco")) == (0, 2, 0)
   })
 }
 
@@ -1720,7 +1750,7 @@ fn expect_refusal_of(parameter: Str, reply: Reply) {
 test "a misnamed or misplaced condition is refused by name, and changes nothing" {
   with_indoor_share((ann, cy) => {
     expect_refusal_of("condition", ann.post("/shares?condition=trad", `{"coach":"cy"}`))
-    expect anns_totals(cy, "") == (2, 0, 0)
+    expect totals_in(shared_pyramid(cy, "ann")) == (2, 0, 0)
     for path in pyramid_paths {
       client = if path.starts_with("/climbers") { cy } else { ann }
       expect_refusal_of("conditions", client.get("{path}?system=french&conditions=trad"))
@@ -1849,7 +1879,7 @@ fn expect_unknown_words(conditions: [Str]) {
         expect reply.status() == 400 and reply.text_at("code") == "unknown_words"
       }
 
-      expect seen_by(cy) == "7b:1 7a+:0 7a:1"
+      expect levels_in(shared_pyramid(cy, "ann")) == "7b:1 7a+:0 7a:1"
     }
   })
 }
@@ -1880,8 +1910,9 @@ test "words for one set of climbs may have alternatives, or a since beside a bef
       ("before 2026-03-04 since 2026-03-03", 1),
       ("onsights outdoors and trad since 2026", 1),
     ] {
-      expect own_totals(ann, words) == (routes, 0, 5 - routes)
-      expect share(ann, "cy", words).status() == 204 and anns_totals(cy, "") == (routes, 0, 0)
+      expect totals_in(own_pyramid(ann, words)) == (routes, 0, 5 - routes)
+      expect share(ann, "cy", words).status() == 204
+        and totals_in(shared_pyramid(cy, "ann")) == (routes, 0, 0)
     }
   })
 }
@@ -1891,9 +1922,11 @@ test "a share that was saved from words that are now refused accepts the same as
     // This is how "outdoor sport and trad onsights" was saved.
     share_as_before(
       ann,
+      "cy",
       `outdoors and (discipline = "sport" or discipline = "trad") and style = "onsight"`,
     )
-    expect anns_totals(cy, "") == (2, 0, 0) and anns_totals(cy, `route in ("A", "E")`) == (2, 0, 0)
+    expect totals_in(shared_pyramid(cy, "ann")) == (2, 0, 0)
+      and totals_in(shared_pyramid(cy, "ann", `route in ("A", "E")`)) == (2, 0, 0)
   })
 }
 
@@ -1931,7 +1964,7 @@ test "any bare words, however they're joined, are either read or refused as unkn
 
 test "a formula may be bare words, and any comparison with an unknown field names it" {
   with_indoor_share((ann, cy) => {
-    expect own_totals(ann, "not outdoors") == (2, 0, 3)
+    expect totals_in(own_pyramid(ann, "not outdoors")) == (2, 0, 3)
     for comparison in [
       "crimpy = true",
       "crimpy=true",
@@ -1987,7 +2020,7 @@ test "however slow a member's pyramids are, they all arrive, and other members d
         began = Clock.now()
 
         // This needs a connection as a pyramid does, but reads no ascents.
-        expect di.get("/climbers/ann/pyramid?system=french").status() == 404
+        expect shared_pyramid(di, "ann").status() == 404
         Clock.now() - began
       },
     )
@@ -2005,12 +2038,12 @@ test "a pyramid that doesn't get a turn is refused, and the turns come back" {
       () => lock_ascents(21s),
       () => {
         wait(100ms)
-        tasks.map_index(3, _ => ann.get("/pyramid?system=french").status())
+        tasks.map_index(3, _ => own_pyramid(ann).status())
       },
     )
 
     expect statuses.sorted() == [200, 200, 429]
-    expect pyramid_of(ann, "") == ""
+    expect levels_in(own_pyramid(ann)) == ""
   })
 }
 
@@ -2022,7 +2055,7 @@ test "a pyramid that takes the database over a minute still arrives" {
       () => lock_ascents(70s),
       () => {
         wait(100ms)
-        ann.get("/pyramid?system=french").status()
+        own_pyramid(ann).status()
       },
     )
 
@@ -2046,7 +2079,7 @@ test "however slow a member's sheets are, they all arrive, and other members don
       () => {
         wait(500ms)
         began = Clock.now()
-        expect di.get("/climbers/ann/pyramid?system=french").status() == 404
+        expect shared_pyramid(di, "ann").status() == 404
         Clock.now() - began
       },
     )
@@ -2129,7 +2162,7 @@ fn coachs_replies(rows: [Sql]) -> List<Text> {
   with_old_ascents(rows, ann => {
     cy = coach("cy")
     _ = share(ann, "cy", "outdoors")
-    expect drawn(cy.get("/climbers/ann/pyramid?system=ewbank")) == "24:1 23:0 22:1"
+    expect levels_in(shared_pyramid(cy, "ann", system: "ewbank")) == "24:1 23:0 22:1"
     columns = test_db.rows(
       "select column_name from information_schema.columns where table_name = 'ascent' order by 1"
     )
@@ -2137,7 +2170,7 @@ fn coachs_replies(rows: [Sql]) -> List<Text> {
       field = column[0] else panic("a column has a name")
       for n in 1..=4 {
         for condition in ["{field} = {n}", "not (outdoors and {n} < {field})", "{field} in ({n})"] {
-          reply = cy.get("/climbers/ann/pyramid{query(condition, "ewbank")}")
+          reply = shared_pyramid(cy, "ann", condition, "ewbank")
           replies.push("{condition}: {reply.status()} {reply.body}")
         }
       }
@@ -2156,14 +2189,14 @@ test "a coach can't search for the gaps between the first release's ids" {
   with_old_ascents(first_release_rows, ann => {
     cy = coach("cy")
     _ = share(ann, "cy")
-    expect cy.get("/climbers/ann/pyramid{query("id = 1")}").status() == 400
-    expect cy.get("/climbers/ann/pyramid.csv{query("outdoors or not (2 > id)")}").status() == 400
+    expect shared_pyramid(cy, "ann", "id = 1").status() == 400
+    expect shared_pyramid_csv(cy, "ann", "outdoors or not (2 > id)").status() == 400
 
     // The climber can still pick out their own ascents, for a pyramid or for a share.
-    expect pyramid_of(ann, "id = 1") == "8b:1"
+    expect levels_in(own_pyramid(ann, "id = 1")) == "8b:1"
     expect share(ann, "cy", "id != 1").status() == 204
-    expect drawn(cy.get("/climbers/ann/pyramid?system=french")) == ""
-    expect drawn(cy.get("/climbers/ann/pyramid?system=hueco")) == "V3:1"
+    expect levels_in(shared_pyramid(cy, "ann")) == ""
+    expect levels_in(shared_pyramid(cy, "ann", system: "hueco")) == "V3:1"
   })
 }
 
@@ -2203,7 +2236,7 @@ fn model_pyramid(climbs: [Climb], accepts: fn(Climb) -> Bool) -> List<Text> {
 }
 
 fn sent_rows(client: TestClient, path: Str, condition: Str) -> List<Text> {
-  cells(client.get("{path}.csv{query(condition, "yds")}"))[1..]
+  csv_rows_in(client.get("{path}.csv{query(condition, "yds")}"))[1..]
     .filter(row => not row.ends_with("|0|"))
 }
 
@@ -2233,8 +2266,8 @@ test "pyramids of random logs match a plain model" {
   })
 }
 
-// Returns the JSON reply's levels as a sheet has them.
-fn rows_of(reply: Reply) -> List<Text> {
+// Returns a pyramid's levels with their dates, as a sheet has them: "6a|2|2026-06-01".
+fn dated_levels_in(reply: Reply) -> List<Text> {
   report = json.parse(reply.body)
   var rows = List<Text>(), total = 0
   for level in report.at("levels").items() {
@@ -2324,8 +2357,8 @@ fn Member.look_at(self, owner: Member, edit rng: random.Rng) {
   }
 
   expected = model.expected_rows(owner.climbs, system, [asked.test, limit])
-  expect rows_of(reply) == expected
-  expect cells(sheet)[1..] == expected
+  expect dated_levels_in(reply) == expected
+  expect csv_rows_in(sheet)[1..] == expected
   expect totals_in(reply) == model.expected_totals(owner.climbs, system, limit, asked.test)
 
   listed = json.decode<ListedShares>(@client.get("/climbers").body).items
