@@ -18,6 +18,7 @@ import server/test_db
 import server/two_worlds
 import ./climbs
 import ./model { Climb }
+import ./pinned_chart { ladder_of }
 
 with scenarios
 
@@ -228,6 +229,25 @@ test "a pyramid has a climber's own sends, in the system that they pick" {
     expect own_pyramid(ann).int_at("routes") == 3
     expect ann.get("/pyramid").status() == 400 and own_pyramid(ann, system: "uk").status() == 400
     expect own_pyramid(anonymous()).status() == 401
+  })
+}
+
+// Each row is one difficulty, in French, YDS and Ewbank grades. They aren't from the pinned chart.
+const equal_grades: [[Str; 3]] = [["5c", "5.9", "17"], ["6a", "5.10a", "18"], ["7a", "5.11d", "24"]]
+
+test "routes of one difficulty are on one level, whichever system each was graded in" {
+  with_server(() => {
+    ann = climber("ann")
+    for row, equal in equal_grades {
+      for column, system in ["french", "yds", "ewbank"] {
+        _ = log(ann, Climb { route: "Route {row}{column}", system, grade: equal[column] })
+      }
+    }
+
+    expect levels_in(own_pyramid(ann, system: "yds"))
+        .words()
+        .filter(level => not level.ends_with(":0"))
+      == ["5.11d:3", "5.10a:3", "5.9:3"]
   })
 }
 
@@ -2203,66 +2223,42 @@ test "a coach can't search for the gaps between the first release's ids" {
 // ## Against a plain model
 // The model is written from the spec, and calls nothing of the server's.
 
-// Each row is one difficulty, in French, YDS and Ewbank grades.
-const equal_grades: [[Str; 3]] = [["5c", "5.9", "17"], ["6a", "5.10a", "18"], ["7a", "5.11d", "24"]]
-
-fn random_climb(edit rng: random.Rng) -> Climb {
-  column = rng.below(3)
-  Climb {
-    crag: ["Siurana", "Margalef"][rng.below(2)],
-    route: "Route {rng.below(20)}",
-    discipline: ["sport", "trad"][rng.below(2)],
-    outdoors: rng.below(2) == 0,
-    system: ["french", "yds", "ewbank"][column],
-    grade: equal_grades[rng.below(3)][column],
-    style: ["onsight", "redpoint", "top_rope", "attempt"][rng.below(4)],
-    falls: rng.below(5) / 4,
-    rests: rng.below(5) / 4,
-    date: "2026-0{1 + rng.below(5)}-01",
-  }
-}
-
-fn model_pyramid(climbs: [Climb], accepts: fn(Climb) -> Bool) -> List<Text> {
-  var seen = Set<Text>(), sends = List<Climb>()
-  for climb in climbs.sorted_by(climb => climb.date[..]) {
-    is_clean = climb.falls + climb.rests == 0 and climb.style != "attempt"
-    if is_clean and seen.add("{climb.crag}/{climb.route}") and accepts(climb) { sends.push(climb) }
-  }
-
-  equal_grades.reversed().filter_map(names => {
-    dates = sends.filter(climb => names.has(climb.grade)).map(climb => climb.date).sorted()
-    "{names[1]}|{dates.size}|{try dates.last()}"
-  })
-}
-
-fn sent_rows(client: TestClient, path: Str, condition: Str) -> List<Text> {
-  csv_rows_in(client.get("{path}.csv{query(condition, "yds")}"))[1..]
-    .filter(row => not row.ends_with("|0|"))
-}
-
-test "pyramids of random logs match a plain model" {
+// The model draws these seldom or never: SPEC.md's example, a formula with no parentheses, and a
+// share that has single quotes and no system.
+test "some handwritten conditions match the model on random logs" {
   set_time_limit(120s)
   seed = each(1, 2, 3)
   with_server(() => {
-    var rng = random.new(seed), climbs = List<Climb>()
-    (ann, bo, cy) = (climber("ann"), climber("bo"), coach("cy"))
+    var rng = random.new(seed)
+    var ann = Member { name: "ann", client: climber("ann") }
+    var bo = Member { name: "bo", client: climber("bo") }
     for _ in 0..80 {
-      climb = random_climb(edit rng)
-      _ = log(ann, climb)
-      climbs.push(climb)
-      _ = log(bo, random_climb(edit rng))
+      ann.log_any(edit rng)
+      bo.log_any(edit rng)
     }
 
-    expect sent_rows(ann, "/pyramid", "") == model_pyramid(climbs, _ => true)
-    expect sent_rows(ann, "/pyramid", "sport routes outdoors since last spring without falls")
-      == model_pyramid(climbs, c => c.discipline == "sport" and c.outdoors and c.date >= "2026-03")
-    expect sent_rows(ann, "/pyramid", `style != "top_rope" or grade < "5.10a"`)
-      == model_pyramid(climbs, c => c.style != "top_rope" or equal_grades[0].has(c.grade))
+    rank = ladder_of("yds").find_where(grade => grade.name == "5.10a") else panic("it's a grade")
+    meanings: List<(Str, model.Test)> = [
+      (
+        "sport routes outdoors since last spring without falls",
+        :all([:among(:discipline, ["sport"]), :outdoors, :date(:at_least, "2026-03-01")]),
+      ),
+      (
+        `style != "top_rope" or grade < "5.10a"`,
+        :either([:opposite(:among(:style, ["top_rope"])), :grade("yds", :less, rank, false)]),
+      ),
+    ]
+    for (typed, meant) in meanings {
+      expect csv_rows_in(own_pyramid_csv(ann.client, typed, "yds"))[1..]
+        == model.expected_rows(ann.climbs, "yds", [meant])
+    }
 
-    _ = share(bo, "cy")
-    _ = share(ann, "cy", "crag = 'margalef'")
-    expect sent_rows(cy, "/climbers/ann/pyramid", "before 2026-04")
-      == model_pyramid(climbs, c => c.crag == "Margalef" and c.date < "2026-04")
+    cy = coach("cy")
+    _ = share(bo.client, "cy")
+    _ = share(ann.client, "cy", "crag = 'siurana'")
+    both: List<model.Test> = [:among(:crag, ["siurana"]), :date(:less, "2026-04-01")]
+    expect csv_rows_in(shared_pyramid_csv(cy, "ann", "before 2026-04", "yds"))[1..]
+      == model.expected_rows(ann.climbs, "yds", both)
   })
 }
 

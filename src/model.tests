@@ -130,20 +130,20 @@ fn plain(typed: Str) -> Text {
 }
 
 // A comparison's sign, and whether it's true when its left side is lower, the same or higher.
-table Sign | typed: Str | if_lower: Bool | if_same: Bool | if_higher: Bool {
-  equal    | "="        | false          | true          | false
-  unequal  | "!="       | true           | false         | true
-  less     | "<"        | true           | false         | false
-  at_most  | "<="       | true           | true          | false
-  greater  | ">"        | false          | false         | true
-  at_least | ">="       | false          | true          | true
+pub table Sign | typed: Str | if_lower: Bool | if_same: Bool | if_higher: Bool {
+  equal        | "="        | false          | true          | false
+  unequal      | "!="       | true           | false         | true
+  less         | "<"        | true           | false         | false
+  at_most      | "<="       | true           | true          | false
+  greater      | ">"        | false          | false         | true
+  at_least     | ">="       | false          | true          | true
 }
 
 fn Sign.holds<T: Ordered>(self, left: T, right: T) -> Bool {
   if left < right { @if_lower } else if right < left { @if_higher } else { @if_same }
 }
 
-type TextField = crag | route | discipline | style | system
+pub type TextField = crag | route | discipline | style | system
 
 fn TextField.of(self, climb: Climb) -> Text {
   match self {
