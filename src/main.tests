@@ -19,23 +19,23 @@ import server/two_worlds
 import ./climbs
 import ./model { Climb }
 import ./pinned_chart { ladder_of }
+import ./scenes/helpers {
+  cells_of, berlin_at, climber, climber_with_mixed_log, climber_with_sends, coach,
+  copy_every_ascent, credentials, csv_rows_in, dated_levels_in, downloaded, expect_round_trip,
+  header, imported, join, levels_in, listed_climbs, log, log_in, mixed_sheet, move_row_to_end,
+  names_in, own_pyramid, own_pyramid_csv, preview, pyramid_paths, query, replies_to, sample_sheet,
+  send, send_sheet, share, share_as_before, shared_pyramid, shared_pyramid_csv, sheet_of, totals_in,
+  with_indoor_share,
+}
 
 with scenarios
 
 // The test database accepts any client, so its password is empty.
 with Keys, KeyChecks = FakeKeys.with_keys([("DATABASE_URL", "".bytes)])
 
-fn with_server(scene: fn()) { test_db.run(main, database.Migrations.steps, scene) }
+pub fn with_server(scene: fn()) { test_db.run(main, database.Migrations.steps, scene) }
 
 // ## Accounts
-
-fn credentials(name: Str) -> json.Writer {
-  json.object().put("name", name).put("password", "{name} holds on")
-}
-
-fn join(name: Str, role: Str) -> Reply {
-  anonymous().post("/join", credentials(name).put("role", role).finish())
-}
 
 test "anyone can join as a climber or a coach, under a name that's free" {
   with_server(() => {
@@ -46,12 +46,6 @@ test "anyone can join as a climber or a coach, under a name that's free" {
     expect join("Ann", "coach").status() == 409
     expect join("bo", "admin").status() == 400
   })
-}
-
-fn climber(name: Str) -> TestClient { as_user(name).with_login(join(name, "climber")) }
-
-fn log_in(name: Str) -> TestClient {
-  as_user(name).with_login(anonymous().post("/login", credentials(name).finish()))
 }
 
 test "logging in takes the password, and logging out ends just that session" {
@@ -76,15 +70,6 @@ test "anyone can see how the systems line up" {
 }
 
 // ## The log
-
-fn send(client: TestClient, climb: Climb) -> Reply { client.post("/ascents", json.encode(climb)) }
-
-// Returns the ascent's id.
-fn log(client: TestClient, climb: Climb) -> Int {
-  reply = send(client, climb)
-  expect reply.status() == 201
-  reply.int_at("id")
-}
 
 test "a climber lists their own ascents, latest first, and deletes only their own" {
   with_server(() => {
@@ -139,19 +124,6 @@ test "a retry doesn't log an ascent twice, even if a reply is lost" {
   })
 }
 
-// This is much quicker than logging them.
-fn copy_every_ascent(times: Int) {
-  with db.Pool = db.new_pool(), db.Db = test_db.of_scene() {
-    _ = db.execute("""
-      insert into ascent (id, climber_id, crag, crag_folded, route, route_folded, route_key,
-        discipline, outdoors, system, grade, style, falls, rests, date, place_in_day)
-      select id + n, climber_id, crag, crag_folded, route, route_folded, route_key,
-        discipline, outdoors, system, grade, style, falls, rests, date, place_in_day + n
-      from ascent, generate_series(1, {times}) n
-      """)
-  }
-}
-
 test "when two ascents race for a log's last place, only one gets it" {
   set_time_limit(120s)
   with_server(() => {
@@ -165,49 +137,6 @@ test "when two ascents race for a log's last place, only one gets it" {
 }
 
 // ## Pyramids
-
-fn query(condition: Str?, system: Str = "french") -> Text {
-  match condition {
-    some(typed) => "?system={system}&condition={typed.percent_encode()}"
-    none => "?system={system}"
-  }
-}
-
-fn own_pyramid(client: TestClient, condition: Str? = none, system: Str = "french") -> Reply {
-  client.get("/pyramid{query(condition, system)}")
-}
-
-fn own_pyramid_csv(client: TestClient, condition: Str? = none, system: Str = "french") -> Reply {
-  client.get("/pyramid.csv{query(condition, system)}")
-}
-
-fn shared_pyramid(
-  client: TestClient,
-  climber_name: Str,
-  condition: Str? = none,
-  system: Str = "french",
-) -> Reply {
-  client.get("/climbers/{climber_name}/pyramid{query(condition, system)}")
-}
-
-fn shared_pyramid_csv(
-  client: TestClient,
-  climber_name: Str,
-  condition: Str? = none,
-  system: Str = "french",
-) -> Reply {
-  client.get("/climbers/{climber_name}/pyramid.csv{query(condition, system)}")
-}
-
-// Returns a pyramid's levels, as in "6b:1 6a+:0 6a:2".
-fn levels_in(reply: Reply) -> Text {
-  expect reply.status() == 200
-  levels = List.filled_by(reply.int_at("levels.size"), at => {
-    "{reply.text_at("levels.{at}.grade")}:{reply.int_at("levels.{at}.routes")}"
-  })
-
-  levels.join(" ")
-}
 
 test "a pyramid has a climber's own sends, in the system that they pick" {
   with_server(() => {
@@ -380,13 +309,6 @@ test "a route that was saved with curly quotes is the one that's logged with str
   })
 }
 
-// Postgres moves a row that's updated to the end of its table.
-fn move_row_to_end(id: Int) {
-  with db.Pool = db.new_pool(), db.Db = test_db.of_scene() {
-    _ = db.execute("update ascent set falls = falls where id = {id}")
-  }
-}
-
 test "of a day's clean ascents, the one logged first counts, wherever the database keeps it" {
   with_server(() => {
     ann = climber("ann")
@@ -433,21 +355,6 @@ test "ascents of one route that are logged at once count once" {
 }
 
 // ## Conditions
-
-// Each route has a grade of its own, so a pyramid shows which were counted.
-fn climber_with_sends(name: Str) -> TestClient {
-  client = climber(name)
-  climbs = [
-    Climb { route: "Easy", system: "yds", grade: "5.9", discipline: "trad", style: "onsight" },
-    Climb { route: "Old", grade: "5c+", date: "2026-02-28" },
-    Climb { route: "New", crag: "Céüse", grade: "6a", date: "2026-03-01", style: "flash" },
-    Climb { route: "Pink", crag: "The Gym", system: "uiaa", grade: "VII-", outdoors: false },
-    Climb { route: "Project", grade: "7a", falls: 2 },
-    Climb { route: "Old", grade: "5c+", date: "2026-09-01" },
-  ]
-  for climb in climbs { _ = log(client, climb) }
-  client
-}
 
 test "a pyramid counts just the first clean ascents that its condition accepts" {
   with_server(() => {
@@ -531,11 +438,6 @@ test "a condition can be in plain words, and the reply says how they were read" 
 
 // ## Sheets
 
-// Returns a sheet's header and its other rows, each with a | between its cells.
-fn csv_rows_in(reply: Reply) -> List<Text> {
-  csv.rows(reply.body.trim_prefix("\u{feff}"), ',').map(row => row.join("|"))
-}
-
 test "a pyramid downloads as a sheet, under the same condition" {
   with_server(() => {
     ann = climber_with_sends("ann")
@@ -554,19 +456,6 @@ test "a pyramid downloads as a sheet, under the same condition" {
 }
 
 // ## Sharing
-
-fn coach(name: Str) -> TestClient { as_user(name).with_login(join(name, "coach")) }
-
-fn share(
-  client: TestClient,
-  coach_name: Str,
-  condition: Str? = none,
-  system: Str? = none,
-) -> Reply {
-  client.post("/shares", json.encode(ShareBody { coach: coach_name, condition, system }))
-}
-
-data ShareBody is Json { coach: Text, condition: Text?, system: Text? }
 
 test "a coach sees a pyramid just while it's shared with them" {
   with_server(() => {
@@ -758,10 +647,6 @@ test "a share whose condition isn't valid is refused, and the last one stays" {
 }
 
 // ## Accents, dashes and invisible characters
-
-fn berlin_at(crag: Str, date: Str = "2026-06-01") -> Climb {
-  Climb { crag, route: "Berlin", grade: "7a", date }
-}
 
 test "a route counts once with or without its accents, and its names are shown as typed" {
   with_server(() => {
@@ -959,14 +844,6 @@ data SavedNames is sql.Row {
   discipline: climbs.Discipline,
 }
 
-// Gives a share as an earlier release saved it, without today's checks.
-fn share_as_before(client: TestClient, coach_name: Str, formula: Str) {
-  expect share(client, coach_name).status() == 204
-  with db.Pool = db.new_pool(), db.Db = test_db.of_scene() {
-    _ = db.execute("update share set condition = {formula}")
-  }
-}
-
 test "a share that leaves out a crag leaves it out however it's accented" {
   with_server(() => {
     (ann, cy) = (climber("ann"), coach("cy"))
@@ -1075,8 +952,8 @@ test "two spellings that were saved as two routes become one, under a saved shar
     expect totals_in(own_pyramid(ann)) == (1, 0, 0)
       and totals_in(shared_pyramid(cy, "ann")) == (0, 0, 0)
     expect downloaded(ann) == [
-      send_named("route", one, "2025-03-01").cells(),
-      send_named("route", other, "2026-03-01").cells(),
+      cells_of(send_named("route", one, "2025-03-01")),
+      cells_of(send_named("route", other, "2026-03-01")),
     ]
 
     for route in [one, other] { _ = log(ann, Climb { route }) }
@@ -1097,18 +974,6 @@ fn climber_with_articles(name: Str) -> TestClient {
   }
 
   client
-}
-
-// Sends the condition to each route that takes one: ann's pyramid, as she and cy ask for it, and
-// last her share with cy.
-fn replies_to(condition: Str, ann: TestClient, cy: TestClient) -> List<Reply> {
-  [
-    own_pyramid(ann, condition),
-    own_pyramid_csv(ann, condition),
-    shared_pyramid(cy, "ann", condition),
-    shared_pyramid_csv(cy, "ann", condition),
-    share(ann, "cy", condition),
-  ]
 }
 
 test "a condition may use like twice, and a third is refused wherever it's sent" {
@@ -1203,15 +1068,6 @@ test "a text on the left of like may be as long as a name, and a pattern may be 
 
 // ## Downloading a log
 
-const header = "date,crag,route,discipline,outdoors,system,grade,style,falls,rests"
-
-// Returns the download's rows under its header.
-fn downloaded(client: TestClient) -> List<List<Text>> {
-  reply = client.get("/ascents.csv")
-  expect reply.status() == 200 and reply.body.starts_with("\u{feff}{header}\r\n")
-  copy csv.rows(reply.body, ',')[1..]
-}
-
 test "a download has the whole log, oldest first, and each day in the order of logging" {
   with_server(() => {
     ann = climber("ann")
@@ -1248,57 +1104,15 @@ test "a download marks a name that would run as a formula, and a share doesn't g
 
 // ## Importing a log
 
-const sheet_s = """
-  date,crag,route,discipline,outdoors,system,grade,style,falls,rests
-  2026-06-01,Ceuse,berlin,sport,true,french,7c+,redpoint,0,0
-  2025-06-01,Céüse,Berlin,sport,true,french,7c,redpoint,0,0
-  2026-05-02,Smith Rock,"Heinous Cling, Start",sport,true,yds,5.12a,flash,,
-  2026-05-03,Smith Rock,Chain Reaction,sport,true,yds,5.12c,redpoint,2,0
-  2026-05-04,Bishop,High Plains Drifter,boulder,true,hueco,V7,redpoint,0,0
-  """
-
-fn Climb.cells(self) -> List<Text> {
-  [
-    @date,
-    @crag,
-    @route,
-    @discipline,
-    "{@outdoors}",
-    @system,
-    @grade,
-    @style,
-    "{@falls}",
-    "{@rests}",
-  ]
-}
-
-fn sheet_of(climbs: [Climb]) -> Text {
-  var sheet = "{header}\n"
-  for climb in climbs { csv.add_exact_row(edit sheet, climb.cells(), ',') }
-  sheet
-}
-
-fn send_sheet(client: TestClient, sheet: [u8], options: Str = "") -> Reply {
-  client.with_header("content-type", "text/csv")
-    .call_with_bytes("POST", "/ascents.csv{options}", sheet)
-}
-
-// Returns the numbers that were added and skipped.
-fn imported(client: TestClient, sheet: Str, options: Str = "") -> (Int, Int) {
-  reply = send_sheet(client, sheet, options)
-  expect reply.status() == 200
-  (reply.int_at("added"), reply.int_at("skipped"))
-}
-
 test "an imported sheet is in the pyramids and the download" {
   with_server(() => {
     ann = climber("ann")
-    expect send_sheet(ann, sheet_s).body == `{"added":5,"skipped":0}`
+    expect send_sheet(ann, sample_sheet).body == `{"added":5,"skipped":0}`
     expect dated_levels_in(own_pyramid(ann))
       == ["7c|1|2025-06-01", "7b+|0|", "7b|0|", "7a+|1|2026-05-02"]
     expect levels_in(own_pyramid(ann, system: "font")) == "7A+:1"
 
-    rows = csv.rows(sheet_s.replace("flash,,", "flash,0,0"), ',')
+    rows = csv.rows(sample_sheet.replace("flash,,", "flash,0,0"), ',')
     expect downloaded(ann) == [rows[2], rows[3], rows[4], rows[5], rows[1]]
   })
 }
@@ -1306,16 +1120,16 @@ test "an imported sheet is in the pyramids and the download" {
 test "each logged ascent causes one matching row to be skipped" {
   with_server(() => {
     ann = climber("ann")
-    expect imported(ann, sheet_s) == (5, 0)
-    expect imported(ann, sheet_s) == (0, 5)
-    expect imported(ann, sheet_s.replace("Céüse", "CEUSE")) == (0, 5)
+    expect imported(ann, sample_sheet) == (5, 0)
+    expect imported(ann, sample_sheet) == (0, 5)
+    expect imported(ann, sample_sheet.replace("Céüse", "CEUSE")) == (0, 5)
 
-    with_a_lap = "{sheet_s}\n{sheet_s.lines()[4]}"
+    with_a_lap = "{sample_sheet}\n{sample_sheet.lines()[4]}"
     expect imported(ann, with_a_lap) == (1, 5)
     expect imported(ann, with_a_lap) == (0, 6)
-    expect imported(ann, sheet_s.replace("redpoint,2", "redpoint,3")) == (1, 4)
+    expect imported(ann, sample_sheet.replace("redpoint,2", "redpoint,3")) == (1, 4)
     expect downloaded(ann).size == 7 and downloaded(ann)[0][1] == "Céüse"
-    expect imported(climber("bo"), sheet_s) == (5, 0)
+    expect imported(climber("bo"), sample_sheet) == (5, 0)
   })
 }
 
@@ -1371,10 +1185,13 @@ test "a sheet may be as a European spreadsheet saves it, but not in Latin-1" {
     expect imported(ann, lines.join("\r\n")) == (1, 0)
     expect imported(ann, header) == (0, 0)
 
-    latin_1 = sheet_s.char_list().map(char => u8(Int(char)))
-    without_date = sheet_s.lines().map(line => line.cut(',').1 else "").join("\n")
+    latin_1 = sample_sheet.char_list().map(char => u8(Int(char)))
+    without_date = sample_sheet.lines().map(line => line.cut(',').1 else "").join("\n")
     expect send_sheet(ann, "").status() == 400 and send_sheet(ann, latin_1).status() == 400
-    for (sheet, column) in [(without_date, "date"), (sheet_s.replace("falls", "fall"), "fall")] {
+    for (sheet, column) in [
+      (without_date, "date"),
+      (sample_sheet.replace("falls", "fall"), "fall"),
+    ] {
       refusal = send_sheet(ann, sheet)
       expect refusal.status() == 400 and refusal.text_at("error").starts_with("{column}: ")
       expect not refusal.contains("bad_rows")
@@ -1391,12 +1208,6 @@ test "a sheet may be as a European spreadsheet saves it, but not in Latin-1" {
       },
     ]
   })
-}
-
-data ListedClimbs is Json { items: List<Climb> }
-
-fn listed_climbs(client: TestClient) -> List<Climb> {
-  json.decode<ListedClimbs>(client.get("/ascents").body).items
 }
 
 test "a sheet with bad rows adds nothing, and its reply lists them" {
@@ -1428,19 +1239,22 @@ test "a share's condition covers imported ascents, and a stranger can't import" 
   with_server(() => {
     (ann, cy) = (climber("ann"), coach("cy"))
     expect share(ann, "cy", `crag != "Ceuse"`).status() == 204
-    _ = imported(ann, sheet_s)
+    _ = imported(ann, sample_sheet)
     expect levels_in(shared_pyramid(cy, "ann")) == "7a+:1" and downloaded(cy).is_empty()
-    expect send_sheet(anonymous(), sheet_s).status() == 401
+    expect send_sheet(anonymous(), sample_sheet).status() == 401
   })
 }
-
-const preview = "?preview=true"
 
 test "a preview gets the import's reply or refusal, and changes nothing" {
   with_server(() => {
     ann = climber("ann")
-    expect imported(ann, sheet_s, preview) == (5, 0) and downloaded(ann).is_empty()
-    for sheet in ["", sheet_s.replace("7c+", "7z"), sheet_s, sheet_s.replace("V7", "V8")] {
+    expect imported(ann, sample_sheet, preview) == (5, 0) and downloaded(ann).is_empty()
+    for sheet in [
+      "",
+      sample_sheet.replace("7c+", "7z"),
+      sample_sheet,
+      sample_sheet.replace("V7", "V8"),
+    ] {
       before = test_db.rows("select * from ascent order by id")
       tried = send_sheet(ann, sheet, preview)
       expect test_db.rows("select * from ascent order by id") == before
@@ -1466,7 +1280,7 @@ test "any other parameter or value is refused, so that a slip doesn't import" {
       "preview=true&preview=false",
       "preview=false&x",
     ] {
-      expect send_sheet(ann, sheet_s, "?{options}").status() == 400
+      expect send_sheet(ann, sample_sheet, "?{options}").status() == 400
     }
 
     expect downloaded(ann).is_empty()
@@ -1495,14 +1309,6 @@ test "a sheet whose new rows don't all fit in the log adds none, even as it race
 }
 
 // ## There and back
-
-fn expect_round_trip(owner: TestClient, ascents: Int) {
-  (sheet, other) = (owner.get("/ascents.csv").body, climber("bo"))
-  expect imported(other, sheet) == (ascents, 0)
-  expect listed_climbs(other) == listed_climbs(owner)
-  expect other.get("/ascents.csv").body == sheet
-  expect imported(owner, sheet) == (0, ascents)
-}
 
 const awkward_names: [Str] = [
   "=1+1",
@@ -1603,7 +1409,7 @@ test "a sheet that's sent twice at once is added once, and an ascent isn't logge
 test "two imports of one sheet at once leave its five ascents" {
   with_server(() => {
     ann = climber("ann")
-    expect tasks.map_index(2, _ => imported(ann, sheet_s)).sorted() == [(0, 5), (5, 0)]
+    expect tasks.map_index(2, _ => imported(ann, sample_sheet)).sorted() == [(0, 5), (5, 0)]
     expect downloaded(ann).size == 5
   })
 }
@@ -1611,10 +1417,10 @@ test "two imports of one sheet at once leave its five ascents" {
 test "whatever fails, an import adds all of its rows or none, and a retry adds the rest" {
   with_server(() => {
     ann = climber("ann")
-    reply = simulate(() => send_sheet(ann, sheet_s))
+    reply = simulate(() => send_sheet(ann, sample_sheet))
     saved = downloaded(ann).size
     expect saved == 5 or (saved == 0 and reply.end is not :status(200))
-    expect imported(ann, sheet_s) == (5 - saved, saved)
+    expect imported(ann, sample_sheet) == (5 - saved, saved)
   })
 }
 
@@ -1633,35 +1439,6 @@ test "if the database refuses a long sheet's last row, none of the others stay" 
 }
 
 // ## What a pyramid leaves out
-
-const mixed_sheet = """
-  date,crag,route,discipline,outdoors,system,grade,style,falls,rests
-  2025-06-01,Céüse,Berlin,sport,true,french,7c,redpoint,0,0
-  2026-06-01,Ceuse,berlin,sport,true,french,7c,redpoint,0,0
-  2026-04-04,Siurana,Mandragora,sport,true,french,7b+,top_rope,0,0
-  2026-06-06,Siurana,Mandragora,sport,true,french,7b+,redpoint,0,0
-  2026-05-02,Smith Rock,Heinous Cling,sport,true,yds,5.12a,flash,0,0
-  2026-05-03,Smith Rock,Chain Reaction,sport,true,yds,5.12c,redpoint,2,0
-  2026-05-04,Bishop,High Plains Drifter,boulder,true,hueco,V7,redpoint,0,0
-  2026-05-05,Bishop,High Plains Drifter,boulder,true,hueco,V7,redpoint,0,0
-  2025-11-20,The Depot,Pink,boulder,false,font,6B,flash,0,0
-  2026-05-06,Bishop,The Mandala,boulder,true,hueco,V12,attempt,0,0
-  """
-
-fn climber_with_mixed_log(name: Str) -> TestClient {
-  client = climber(name)
-  expect imported(client, mixed_sheet) == (10, 0)
-  client
-}
-
-// Returns a pyramid's `routes`, `by_system` and `by_condition`.
-fn totals_in(reply: Reply) -> (Int, Int, Int) {
-  (
-    reply.int_at("routes"),
-    reply.int_at("left_out.by_system"),
-    reply.int_at("left_out.by_condition"),
-  )
-}
 
 test "a pyramid says how many sent routes its system can't show" {
   with_server(() => {
@@ -1742,25 +1519,6 @@ test "a route that a share leaves out is in none of its coach's numbers" {
 
 // ## Query parameters
 
-const five_sends = """
-  date,crag,route,discipline,outdoors,system,grade,style
-  2025-03-01,Siurana,A,sport,true,french,7a,onsight
-  2026-03-02,Gym,B,sport,false,french,7a,flash
-  2026-03-03,Gym,C,sport,false,french,7b,redpoint
-  2026-03-04,Stanage,D,trad,true,french,6a,redpoint
-  2026-06-05,Stanage,E,trad,true,french,6b,onsight
-  """
-
-// Passes the scene ann, who has those sends, and cy, with whom she shares the two indoors.
-fn with_indoor_share(scene: fn(TestClient, TestClient)) {
-  with_server(() => {
-    (ann, cy) = (climber("ann"), coach("cy"))
-    expect imported(ann, five_sends) == (5, 0)
-    expect share(ann, "cy", "indoors").status() == 204
-    scene(ann, cy)
-  })
-}
-
 fn expect_refusal_of(parameter: Str, reply: Reply) {
   expect reply.status() == 400
   expect reply.text_at("field") == parameter
@@ -1827,7 +1585,7 @@ test "each route refuses a parameter that it doesn't take, once it knows who is 
       needed = if pyramid_paths.has(path) { "system=french&" } else { "" }
       body: Text = match "{method} {path}" {
         "POST /ascents" => json.encode(Climb { route: "F" })
-        "POST /ascents.csv" => sheet_s
+        "POST /ascents.csv" => sample_sheet
         "POST /shares" => `{"coach":"cy"}`
         else => ""
       }
@@ -2020,10 +1778,6 @@ fn lock_ascents(how_long: Duration) {
   }
 }
 
-const pyramid_paths: [Str] = [
-  "/pyramid", "/pyramid.csv", "/climbers/ann/pyramid", "/climbers/ann/pyramid.csv",
-]
-
 test "however slow a member's pyramids are, they all arrive, and other members don't wait" {
   path = each(pyramid_paths)
   with_server(() => {
@@ -2092,7 +1846,7 @@ test "however slow a member's sheets are, they all arrive, and other members don
       () => {
         wait(100ms)
         tasks.map_index(40, _ => match options {
-          some(query_string) => send_sheet(ann, sheet_s, query_string).status()
+          some(query_string) => send_sheet(ann, sample_sheet, query_string).status()
           none => ann.get("/ascents.csv").status()
         })
       },
@@ -2221,7 +1975,6 @@ test "a coach can't search for the gaps between the first release's ids" {
 }
 
 // ## Against a plain model
-// The model is written from the spec, and calls nothing of the server's.
 
 // The model draws these seldom or never: SPEC.md's example, a formula with no parentheses, and a
 // share that has single quotes and no system.
@@ -2262,20 +2015,6 @@ test "some handwritten conditions match the model on random logs" {
   })
 }
 
-// Returns a pyramid's levels with their dates, as a sheet has them: "6a|2|2026-06-01".
-fn dated_levels_in(reply: Reply) -> List<Text> {
-  report = json.parse(reply.body)
-  var rows = List<Text>(), total = 0
-  for level in report.at("levels").items() {
-    routes = level.at("routes").int()
-    rows.push("{level.at("grade").text()}|{routes}|{level.at("latest").opt_text() else ""}")
-    total += routes
-  }
-
-  expect report.at("routes").int() == total
-  rows
-}
-
 // A member, with what the model says that they've logged and shared, by each coach's name.
 data Member {
   name: Text,
@@ -2299,7 +2038,7 @@ fn Member.import_any(edit self, edit rng: random.Rng) {
   if not is_preview { @climbs.extend(new) }
   expect downloaded(@client) == @climbs
     .sorted_by(climb => climb.date[..])
-    .map(climb => climb.cells().map(cell => "{cell.trim()}"))
+    .map(climb => cells_of(climb).map(cell => "{cell.trim()}"))
 }
 
 fn Member.delete_any(edit self, edit rng: random.Rng) {
@@ -2367,10 +2106,6 @@ data Share is Json { condition: Text, system: Text? }
 data WithShare is Json { share: Share? }
 data ListedShare is Json { name: Text, condition: Text, system: Text? }
 data ListedShares is Json { items: List<ListedShare> }
-
-fn names_in(page: Reply) -> List<Text> {
-  List.filled_by(page.int_at("items.size"), at => page.text_at("items.{at}.name"))
-}
 
 // The coaches climb too, so a share may go either way between them.
 test "as members log, import, delete and share, each pyramid and refusal matches the full model" (
