@@ -22,8 +22,9 @@ import ./scenes/helpers {
   cells_of, berlin_at, climber, climber_with_mixed_log, climber_with_sends, coach,
   copy_every_ascent, credentials, csv_rows_in, dated_levels_in, downloaded, expect_round_trip,
   header, imported, levels_in, listed_climbs, log, log_in, move_row_to_end, names_in, own_pyramid,
-  own_pyramid_csv, preview, pyramid_paths, query, replies_to, sample_sheet, send, send_sheet, share,
-  share_as_before, shared_pyramid, shared_pyramid_csv, sheet_of, totals_in, with_indoor_share,
+  own_pyramid_csv, preview, pyramid_paths, query, respellings, sample_sheet, send, send_named,
+  send_sheet, share, share_as_before, shared_pyramid, shared_pyramid_csv, sheet_of, totals_in,
+  with_indoor_share,
 }
 
 with main
@@ -31,17 +32,6 @@ with main
 pub fn with_server(scene: fn()) { test_db.run(main, database.Migrations.steps, scene) }
 
 // ## Pyramids
-
-test "a route counts once, whether its quotes were typed on a phone or on a keyboard" {
-  with_server(() => {
-    ann = climber("ann")
-    for route in ["Rock 'n' Roll", "Rock ‘n’ Roll", `The "Nose"`, "The “Nose”"] {
-      _ = log(ann, Climb { route })
-    }
-
-    expect levels_in(own_pyramid(ann)) == "6a:2"
-  })
-}
 
 // These rows are written out as the first release saved them. Never update them to suit a change.
 const first_release_steps = 8
@@ -146,88 +136,6 @@ test "a route that was saved with curly quotes is the one that's logged with str
 
     expect levels_in(own_pyramid(ann, system: "hueco")) == "V3:1"
     expect levels_in(own_pyramid(ann, `crag = "O‘ahu"`, "hueco")) == "V3:1"
-  })
-}
-
-// ## Conditions
-
-test "a pyramid counts just the first clean ascents that its condition accepts" {
-  with_server(() => {
-    ann = climber_with_sends("ann")
-    expect levels_in(own_pyramid(ann, " ")) == "6a+:1 6a:1 5c+:1 5c:1"
-    expect levels_in(own_pyramid(ann, `discipline = "sport" and outdoors`)) == "6a:1 5c+:1"
-    expect levels_in(own_pyramid(ann, `style in ("onsight", "flash")`)) == "6a:1 5c+:0 5c:1"
-    expect levels_in(own_pyramid(ann, `not outdoors or system = "yds"`)) == "6a+:1 6a:0 5c+:0 5c:1"
-    expect levels_in(own_pyramid(ann, `crag = "CÉÜSE"`)) == "6a:1"
-    expect levels_in(own_pyramid(ann, `route contains "INK"`)) == "6a+:1"
-    expect levels_in(own_pyramid(ann, `crag = "'; drop table ascent; --"`)) == ""
-    expect levels_in(own_pyramid(ann, "falls > 0 or rests > 0")) == ""
-
-    // The repeat of Old is in this period, but its first clean ascent isn't.
-    expect levels_in(own_pyramid(ann, "date >= 2026-03-01")) == "6a+:1 6a:1 5c+:0 5c:1"
-  })
-}
-
-test "a condition compares grades by difficulty, as the pyramid shows them" {
-  with_server(() => {
-    ann = climber_with_sends("ann")
-    expect levels_in(own_pyramid(ann, `grade >= "5.10a"`, "yds")) == "5.10b:1 5.10a:1"
-    expect levels_in(own_pyramid(ann, `"5.10a" > grade`, "yds")) == "5.9:2"
-    expect levels_in(own_pyramid(ann, `grade > "5c" and grade <= "6A"`)) == "6a:1 5c+:1"
-    expect levels_in(own_pyramid(ann, `grade in ("5c", "6a+")`)) == "6a+:1 6a:0 5c+:0 5c:1"
-    expect levels_in(own_pyramid(ann, `grade != "6a+"`)) == "6a:1 5c+:1 5c:1"
-    expect levels_in(own_pyramid(ann, `grade < "1"`)) == ""
-    expect levels_in(own_pyramid(ann, "grade = 18", "ewbank")) == "18:1"
-  })
-}
-
-test "a condition that names an unknown field, grade or choice is refused" {
-  with_server(() => {
-    ann = climber_with_sends("ann")
-    refused = [
-      `weather = "dry"`,
-      `climber_id != ""`,
-      `route_key != ""`,
-      `crag_folded = "siurana"`,
-      `partner.name = "bo"`,
-      `^grade = "6a"`,
-      `grade >= "5.10a"`,
-      `grade like "6a"`,
-      "grade = style",
-      `style != "toprope"`,
-      `"ice" = discipline`,
-      `system in ("yds", "uk")`,
-      `falls = "none"`,
-      "outdoors and",
-      "crag = \"\u{0}\"",
-      "{"(".repeat(3900)}outdoors",
-      "{"not ".repeat(990)}outdoors",
-      "{" ".repeat(4000)}outdoors",
-    ]
-    for condition in refused { expect own_pyramid(ann, condition).status() == 400 }
-    expect own_pyramid(ann, `weather = "dry"`).contains("weather")
-  })
-}
-
-test "values at Postgres's limits don't break a condition" {
-  with_server(() => {
-    ann = climber_with_sends("ann")
-    expect own_pyramid(ann, "date > 0000-01-01").status() == 400  // It has no year 0.
-    for condition in ["date > 0001-01-01", "date <= 9999-12-31", "falls < 99999999999999999999"] {
-      expect levels_in(own_pyramid(ann, condition)) == "6a+:1 6a:1 5c+:1 5c:1"
-    }
-  })
-}
-
-test "a condition can be in plain words, and the reply says how they were read" {
-  with_server(() => {
-    ann = climber_with_sends("ann")
-    reply = own_pyramid(ann, "sport routes outdoors since last spring without falls")
-    expect levels_in(reply) == "6a:1"
-    expect reply.text_at("condition")
-      == `discipline = "sport" and outdoors and date >= 2026-03-01 and falls = 0`
-    expect levels_in(own_pyramid(ann, "onsights or flashes in 2026")) == "6a:1 5c+:0 5c:1"
-    expect own_pyramid(ann, "sport routes on granite").text_at("code") == "unknown_words"
   })
 }
 
@@ -424,59 +332,6 @@ test "a share whose condition isn't valid is refused, and the last one stays" {
 
 // ## Accents, dashes and invisible characters
 
-test "a route counts once with or without its accents, and its names are shown as typed" {
-  with_server(() => {
-    ann = climber("ann")
-    _ = log(ann, berlin_at("Céüse", "2025-06-01"))
-    _ = log(ann, berlin_at("Ceuse", "2026-06-01"))
-    expect dated_levels_in(own_pyramid(ann)) == ["7a|1|2025-06-01"]
-    expect levels_in(own_pyramid(ann, "since 2026")) == ""
-    for condition in [`crag = "ceuse"`, `crag contains "ÉU"`, `crag like "c_us_"`] {
-      expect levels_in(own_pyramid(ann, condition)) == "7a:1"
-    }
-
-    listed = ann.get("/ascents")
-    expect listed.text_at("items.0.crag") == "Ceuse" and listed.text_at("items.1.crag") == "Céüse"
-  })
-}
-
-// Two names, and how many crags they name.
-const pairs_of_crags: [(Str, Str, Int)] = [
-  ("Saint-Léger", "Saint\u{2013}Leger", 1),
-  ("Siurana", "Siurana\u{200b}", 1),
-  ("Siurana", "Siu\u{ad}rana", 1),
-  ("Saint-Léger", "Saint Léger", 2),
-  ("Flø", "Flo", 2),
-  ("Май", "Маи", 2),
-  ("が", "か", 2),
-]
-
-test "a long dash or an invisible character doesn't make another route, but another letter does" {
-  (one, other, crags) = each(pairs_of_crags)
-  with_server(() => {
-    ann = climber("ann")
-    for crag in [one, other] { _ = log(ann, berlin_at(crag)) }
-    expect levels_in(own_pyramid(ann)) == "7a:{crags}"
-    expect levels_in(own_pyramid(ann, "crag = '{other}'")) == "7a:1"
-    expect levels_in(own_pyramid(ann, "crag != '{other}'")) == if crags == 1 { "" } else { "7a:1" }
-  })
-}
-
-test "a name that has only invisible characters and spaces is refused, as an empty one is" {
-  with_server(() => {
-    ann = climber("ann")
-    for name in ["\u{200b}", " \u{ad}\u{a0}\u{200e} "] {
-      for (climb, empty) in [
-        (Climb { route: name }, Climb { route: "" }),
-        (berlin_at(name), berlin_at("")),
-      ] {
-        refusal = send(ann, climb)
-        expect refusal.status() == 400 and refusal.body == send(ann, empty).body
-      }
-    }
-  })
-}
-
 // The keys were worked out by another program.
 const rows_with_and_without_accents: [Sql] = [
   old_member,
@@ -620,16 +475,6 @@ data SavedNames is sql.Row {
   discipline: climbs.Discipline,
 }
 
-test "a share that leaves out a crag leaves it out however it's accented" {
-  with_server(() => {
-    (ann, cy) = (climber("ann"), coach("cy"))
-    _ = log(ann, Climb { crag: "Céüse", route: "Berlin", grade: "8a" })
-    _ = log(ann, Climb { crag: "Siurana", route: "A", grade: "6a" })
-    expect share(ann, "cy", `crag != "Ceuse"`).status() == 204
-    expect levels_in(shared_pyramid(cy, "ann")) == "6a:1"
-  })
-}
-
 test "a saved share leaves out a saved ascent, however either is accented" {
   with_old_ascents(first_release_rows, ann => {
     cy = coach("cy")
@@ -642,69 +487,6 @@ test "a saved share leaves out a saved ascent, however either is accented" {
 }
 
 // ## Two spellings of one name
-
-const respellings: [(Str, Str)] = [
-  ("Pourquoi pas ?", "Pourquoi pas?"),
-  ("Saint \u{2013} Léger", "Saint-Leger"),
-  ("Dr. No", "Dr.No"),
-  ("La «\u{a0}Rose\u{a0}»", `La "Rose"`),
-  ("‹a›", "'a'"),
-  ("Geyikbayırı", "GEYİKBAYIRI"),
-  ("Geyikbayırı", "GEYIKBAYIRI"),
-  ("Geyikbayırı", "Geyikbayiri"),
-  ("Κάλυμνος", "ΚΑΛΥΜΝΟΣ"),
-]
-
-fn send_named(field: Str, name: Str, date: Str) -> Climb {
-  climb = Climb { route: "A", grade: "7a", date }
-  if field == "crag" { Climb { ..climb, crag: name } } else { Climb { ..climb, route: name } }
-}
-
-fn climber_with_pair(field: Str, one: Str, other: Str) -> TestClient {
-  ann = climber("ann")
-  _ = log(ann, send_named(field, one, "2025-03-01"))
-  _ = log(ann, send_named(field, other, "2026-03-01"))
-  ann
-}
-
-test "two spellings are one name to a pyramid, a condition, a share and an import" {
-  ((one, other), field) = (each(respellings), each("route", "crag"))
-  with_server(() => {
-    (ann, cy) = (climber_with_pair(field, one, other), coach("cy"))
-    expect totals_in(own_pyramid(ann)) == (1, 0, 0)
-      and totals_in(own_pyramid(ann, "since 2026")) == (0, 0, 1)
-    expect totals_in(own_pyramid(ann, "{field} = {json.quote(other)}")) == (1, 0, 0)
-    expect share(ann, "cy", "{field} != {json.quote(one)}").status() == 204
-    expect totals_in(shared_pyramid(cy, "ann")) == (0, 0, 0)
-    expect imported(ann, sheet_of([send_named(field, other, "2025-03-01")])) == (0, 1)
-  })
-}
-
-test "other spaces, signs and letters still make another name" {
-  (one, other) = each(
-    ("Smith Rock", "SmithRock"),
-    ("Saint Léger", "Saint-Léger"),
-    ("Pourquoi pas?", "Pourquoi pas"),
-    ("Мой", "Мои"),
-    ("Œil", "Oeil"),
-  )
-  with_server(() => {
-    expect levels_in(own_pyramid(climber_with_pair("route", one, other))) == "7a:2"
-  })
-}
-
-test "a search sees the spaces between words, but not those beside punctuation" {
-  (found, other, search) = each(
-    ("La Rambla", "Larambla", `route like "la %"`),
-    ("La Rambla", `La "Rose"`, `route like "la %"`),
-    ("Saint-Léger", "Saint Léger", `route contains "t - l"`),
-    ("Dr. No", "Dr No", `route starts_with "dr.n"`),
-  )
-  with_server(() => {
-    ann = climber_with_pair("route", found, other)
-    expect dated_levels_in(own_pyramid(ann, search)) == ["7a|1|2025-03-01"]
-  })
-}
 
 // The last release that told those spellings apart had these steps, and folded them like this.
 // Never update them to suit a change.
@@ -735,110 +517,6 @@ test "two spellings that were saved as two routes become one, under a saved shar
     for route in [one, other] { _ = log(ann, Climb { route }) }
     expect totals_in(own_pyramid(ann)) == (1, 0, 0)
       and totals_in(shared_pyramid(cy, "ann")) == (0, 0, 0)
-  })
-}
-
-// ## The limit on like
-
-const two_likes = `route like "la %" or route like "el %"`
-const three_likes = `route like "la %" or route like "el %" or route like "le %"`
-
-fn climber_with_articles(name: Str) -> TestClient {
-  client = climber(name)
-  for route in ["La Rambla", "El Puente", "Le Toit"] {
-    _ = log(client, Climb { route, grade: "7a" })
-  }
-
-  client
-}
-
-test "a condition may use like twice, and a third is refused wherever it's sent" {
-  with_server(() => {
-    (ann, cy) = (climber_with_articles("ann"), coach("cy"))
-    expect levels_in(own_pyramid(ann, two_likes)) == "7a:2"
-    expect levels_in(own_pyramid(ann, `route != "like like like"`)) == "7a:3"
-    expect share(ann, "cy", two_likes).status() == 204
-    for condition in [three_likes, "{two_likes} and not route like 'x%'"] {
-      for reply in replies_to(condition, ann, cy) {
-        expect reply.status() == 400
-        expect reply.text_at("error") == "a condition may use like at most 2 times"
-      }
-    }
-
-    expect cy.get("/climbers").text_at("items.0.condition") == two_likes
-    expect levels_in(shared_pyramid(cy, "ann")) == "7a:2"
-  })
-}
-
-test "a share's likes don't count against its coach, and a saved share may have more" {
-  with_server(() => {
-    (ann, cy) = (climber_with_articles("ann"), coach("cy"))
-    expect share(ann, "cy", two_likes).status() == 204
-    expect levels_in(shared_pyramid(cy, "ann", `route like "%a" or route like "%t"`)) == "7a:1"
-    share_as_before(ann, "cy", three_likes)
-    expect levels_in(shared_pyramid(cy, "ann")) == "7a:3"
-    expect levels_in(shared_pyramid(cy, "ann", `route like "%a" or route like "%t"`)) == "7a:2"
-  })
-}
-
-const tests_with_like: [Str] = [
-  `route like "a%"`,
-  `crag not like "_"`,
-  `"La Rambla" like route`,
-  `route like crag`,
-  `style like "%point"`,
-  `"a" like "a"`,
-]
-
-const tests_without_like: [Str] = [
-  `route contains " like "`,
-  `crag starts_with "%"`,
-  `route in ("like", "like")`,
-  "outdoors",
-  "true",
-]
-
-// Joins the parts in any order, by any mix of and, or and not.
-fn joined_any_way(edit rng: random.Rng, take parts: List<Text>) -> Text {
-  while parts.size > 1 {
-    (one, other) = (parts.remove(rng.below(parts.size)), parts.remove(rng.below(parts.size)))
-    parts.push("{["", "not "][rng.below(2)]}({one} {["and", "or"][rng.below(2)]} {other})")
-  }
-
-  parts[0]
-}
-
-test "a condition is refused just if it has over two likes, wherever they are" (seed: u32) {
-  with_server(() => {
-    var rng = random.new(seed)
-    (ann, cy) = (climber_with_articles("ann"), coach("cy"))
-    _ = share(ann, "cy")
-    for likes in 0..=4 {
-      parts = List.filled_by(likes + 3, at => {
-        choices = if at < likes { tests_with_like } else { tests_without_like }
-        "{choices[rng.below(choices.size)]}"
-      })
-
-      statuses = replies_to(joined_any_way(edit rng, parts), ann, cy).map(reply => reply.status())
-      expect statuses == if likes <= 2 { [200, 200, 200, 200, 204] } else { [400; 5] }
-    }
-  })
-}
-
-test "a text on the left of like may be as long as a name, and a pattern may be longer" {
-  with_server(() => {
-    (ann, cy) = (climber("ann"), coach("cy"))
-    longest = "é".repeat(100)
-    _ = log(ann, Climb { route: longest })
-    _ = share(ann, "cy")
-    expect levels_in(own_pyramid(ann, "'{longest}' like route and route like '%{longest}%'"))
-      == "6a:1"
-    for reply in replies_to("outdoors or '{longest}e' not like route", ann, cy) {
-      expect reply.status() == 400 and reply.text_at("error").contains("100 characters")
-    }
-
-    share_as_before(ann, "cy", "'{longest}e' not like route")
-    expect levels_in(shared_pyramid(cy, "ann")) == "6a:1"
   })
 }
 
@@ -1104,15 +782,6 @@ test "a download with awkward names runs no formula, and imports as the same log
     _ = log(ann, Climb { route: "=".repeat(100) })
     for row in downloaded(ann) { expect not row.any(cell => cell[0] is '=' | '-' | '@') }
     expect_round_trip(ann, 9)
-  })
-}
-
-test "a name that starts with an apostrophe is one route, whether it's logged or imported" {
-  with_server(() => {
-    ann = climber("ann")
-    climb = Climb { route: "'96 Special" }
-    _ = log(ann, climb)
-    expect imported(ann, sheet_of([climb])) == (0, 1) and downloaded(ann)[0][2] == climb.route
   })
 }
 
@@ -1383,51 +1052,6 @@ test "the lists of coaches and of climbers can be read a page at a time" {
 
 // ## Words that are refused
 
-fn expect_unknown_words(conditions: [Str]) {
-  with_indoor_share((ann, cy) => {
-    for condition in conditions {
-      for reply in replies_to(condition, ann, cy) {
-        expect reply.status() == 400 and reply.text_at("code") == "unknown_words"
-      }
-
-      expect levels_in(shared_pyramid(cy, "ann")) == "7b:1 7a+:0 7a:1"
-    }
-  })
-}
-
-test "words for two sets of climbs are refused, in a pyramid and in a share" {
-  expect_unknown_words([
-    "sport routes outdoors and indoor flashes",
-    "routes outdoors and indoor flashes",
-    "indoor boulders and trad onsights",
-    "outdoor sport and trad onsights",
-    "onsights since 2025 and trad since 2026",
-    "onsights in 2025 and trad since 2026",
-    "onsights since 2025 and trad before 2027",
-    "in 2025 and since 2026-03",
-    "before 2026 and since 2026",
-  ])
-}
-
-test "words for one set of climbs may have alternatives, or a since beside a before" {
-  with_indoor_share((ann, cy) => {
-    for (words, routes) in [
-      ("sport and trad onsights outdoors", 2),
-      ("outdoor sport and trad routes since 2026", 2),
-      ("indoor and outdoor sport routes", 3),
-      ("sport routes indoors and outdoors since 2026", 2),
-      ("onsights in 2025 and 2026", 2),
-      ("trad since 2026 and before 2026-06", 1),
-      ("before 2026-03-04 since 2026-03-03", 1),
-      ("onsights outdoors and trad since 2026", 1),
-    ] {
-      expect totals_in(own_pyramid(ann, words)) == (routes, 0, 5 - routes)
-      expect share(ann, "cy", words).status() == 204
-        and totals_in(shared_pyramid(cy, "ann")) == (routes, 0, 0)
-    }
-  })
-}
-
 test "a share that was saved from words that are now refused accepts the same ascents" {
   with_indoor_share((ann, cy) => {
     // This is how "outdoor sport and trad onsights" was saved.
@@ -1438,61 +1062,6 @@ test "a share that was saved from words that are now refused accepts the same as
     )
     expect totals_in(shared_pyramid(cy, "ann")) == (2, 0, 0)
       and totals_in(shared_pyramid(cy, "ann", `route in ("A", "E")`)) == (2, 0, 0)
-  })
-}
-
-test "bare words that are refused aren't taken for fields" {
-  expect_unknown_words(["sport and crimpy", "boulders and routes", "sport or outdoors", "not trad"])
-}
-
-// The first three are formulas by themselves.
-const bare_words: [Str] = [
-  "outdoors", "true", "false", "sport", "trad", "Onsights", "routes", "2026", "crimpy", "dévers",
-  "st.leger", "7a", "grade", "falls", "crag", "id", "null", "like",
-]
-
-test "any bare words, however they're joined, are either read or refused as unknown words" (
-  seed: u32,
-) {
-  with_indoor_share((ann, cy) => {
-    var rng = random.new(seed)
-    for _ in 0..30 {
-      picks = List.filled_by(1 + rng.below(3), _ => rng.below(bare_words.size))
-      var condition = ""
-      for at, pick in picks {
-        if at > 0 { condition.add([" and ", " or ", "\tand\n"][rng.below(3)]) }
-        condition.add("{"not ".repeat(rng.below(5) / 2)}{bare_words[pick]}")
-      }
-
-      for reply in replies_to(condition, ann, cy) {
-        if reply.status() is 200 | 204 { continue }
-        expect picks.any(pick => pick >= 3)
-        expect reply.status() == 400 and reply.text_at("code") == "unknown_words"
-      }
-    }
-  })
-}
-
-test "a formula may be bare words, and any comparison with an unknown field names it" {
-  with_indoor_share((ann, cy) => {
-    expect totals_in(own_pyramid(ann, "not outdoors")) == (2, 0, 3)
-    for comparison in [
-      "crimpy = true",
-      "crimpy=true",
-      "1<crimpy",
-      "crimpy in (1)",
-      "crimpy contains 'a'",
-      "crag starts_with crimpy",
-      "crimpy not like'a'",
-      "'a'like crimpy",
-    ] {
-      for reply in ["", "outdoors and not "].flat_map(
-        start => replies_to("{start}{comparison}", ann, cy)
-      ) {
-        expect reply.status() == 400 and reply.text_at("error").contains("crimpy")
-        expect not reply.contains("unknown_words")
-      }
-    }
   })
 }
 

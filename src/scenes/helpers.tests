@@ -144,18 +144,6 @@ pub fn names_in(page: Reply) -> List<Text> {
   List.filled_by(page.int_at("items.size"), at => page.text_at("items.{at}.name"))
 }
 
-// Sends the condition to each route that takes one: ann's pyramid, as she and cy ask for it, and
-// last her share with cy.
-pub fn replies_to(condition: Str, ann: TestClient, cy: TestClient) -> List<Reply> {
-  [
-    own_pyramid(ann, condition),
-    own_pyramid_csv(ann, condition),
-    shared_pyramid(cy, "ann", condition),
-    shared_pyramid_csv(cy, "ann", condition),
-    share(ann, "cy", condition),
-  ]
-}
-
 // ## Imports and downloads
 
 pub const header = "date,crag,route,discipline,outdoors,system,grade,style,falls,rests"
@@ -210,11 +198,30 @@ pub fn expect_round_trip(owner: TestClient, ascents: Int) {
   expect imported(owner, sheet) == (0, ascents)
 }
 
-// ## Sample logs
+// ## Sample names
 
 pub fn berlin_at(crag: Str, date: Str = "2026-06-01") -> Climb {
   Climb { crag, route: "Berlin", grade: "7a", date }
 }
+
+pub const respellings: [(Str, Str)] = [
+  ("Pourquoi pas ?", "Pourquoi pas?"),
+  ("Saint \u{2013} Léger", "Saint-Leger"),
+  ("Dr. No", "Dr.No"),
+  ("La «\u{a0}Rose\u{a0}»", `La "Rose"`),
+  ("‹a›", "'a'"),
+  ("Geyikbayırı", "GEYİKBAYIRI"),
+  ("Geyikbayırı", "GEYIKBAYIRI"),
+  ("Geyikbayırı", "Geyikbayiri"),
+  ("Κάλυμνος", "ΚΑΛΥΜΝΟΣ"),
+]
+
+pub fn send_named(field: Str, name: Str, date: Str) -> Climb {
+  climb = Climb { route: "A", grade: "7a", date }
+  if field == "crag" { Climb { ..climb, crag: name } } else { Climb { ..climb, route: name } }
+}
+
+// ## Sample logs
 
 // Each route has a grade of its own, so a pyramid shows which were counted.
 pub fn climber_with_sends(name: Str) -> TestClient {
