@@ -190,6 +190,7 @@ pub fn downloaded(client: TestClient) -> List<List<Text>> {
   copy csv.rows(reply.body, ',')[1..]
 }
 
+// Imports the owner's download into a new account, bo's, and then into their own again.
 pub fn expect_round_trip(owner: TestClient, ascents: Int) {
   (sheet, other) = (owner.get("/ascents.csv").body, climber("bo"))
   expect imported(other, sheet) == (ascents, 0)
@@ -204,6 +205,7 @@ pub fn berlin_at(crag: Str, date: Str = "2026-06-01") -> Climb {
   Climb { crag, route: "Berlin", grade: "7a", date }
 }
 
+// Each pair is two ways to type one name.
 pub const respellings: [(Str, Str)] = [
   ("Pourquoi pas ?", "Pourquoi pas?"),
   ("Saint \u{2013} Léger", "Saint-Leger"),
@@ -216,6 +218,7 @@ pub const respellings: [(Str, Str)] = [
   ("Κάλυμνος", "ΚΑΛΥΜΝΟΣ"),
 ]
 
+// Returns a 7a that has this name as its "crag" or its "route".
 pub fn send_named(field: Str, name: Str, date: Str) -> Climb {
   climb = Climb { route: "A", grade: "7a", date }
   if field == "crag" { Climb { ..climb, crag: name } } else { Climb { ..climb, route: name } }
