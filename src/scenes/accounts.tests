@@ -1,7 +1,9 @@
 // Joining, logging in and logging out.
 import server/scenarios { anonymous }
 import /src/main { with_server }
-import ./helpers { climber, join, log_in }
+import ./helpers {
+  climber, climber_with_punctuated_names, coach, join, log_in, share, shared_pyramid,
+}
 
 with main
 
@@ -23,5 +25,15 @@ test "logging in takes the password, and logging out ends just that session" {
     expect phone.post("/logout", "").status() == 204
     expect phone.post("/logout", "").status() == 401
     expect laptop.post("/logout", "").status() == 204
+  })
+}
+
+test "logging in ignores the case of a name, but a share and a path don't" {
+  with_server(() => {
+    (ann, cy) = (climber_with_punctuated_names("ann"), coach("cy"))
+    logged_in = anonymous().post("/login", `{"name":"ANN","password":"ann holds on"}`)
+    expect logged_in.status() == 200 and logged_in.text_at("name") == "ann"
+    expect share(ann, "CY").status() == 404 and share(ann, "cy").status() == 204
+    expect shared_pyramid(cy, "ANN").status() == 404 and shared_pyramid(cy, "ann").status() == 200
   })
 }

@@ -4,8 +4,9 @@ import server/scenarios { Reply, TestClient }
 import /src/main { with_server }
 import /src/model { Climb }
 import ./helpers {
-  climber, climber_with_sends, coach, levels_in, log, own_pyramid, own_pyramid_csv, share,
-  share_as_before, shared_pyramid, shared_pyramid_csv, totals_in, with_indoor_share,
+  climber, climber_with_punctuated_names, climber_with_sends, coach, levels_in, log, own_pyramid,
+  own_pyramid_csv, share, share_as_before, shared_pyramid, shared_pyramid_csv, totals_in,
+  with_indoor_share,
 }
 
 with main
@@ -67,6 +68,19 @@ test "a condition that names an unknown field, grade or choice is refused" {
     ]
     for condition in refused { expect own_pyramid(ann, condition).status() == 400 }
     expect own_pyramid(ann, `weather = "dry"`).contains("weather")
+  })
+}
+
+test "a misspelled style is refused by a comparison, but not by a search" {
+  with_server(() => {
+    (ann, cy) = (climber_with_punctuated_names("ann"), coach("cy"))
+    expect share(ann, "cy", `not style contains "top rope"`).status() == 204
+    expect totals_in(shared_pyramid(cy, "ann")) == (4, 0, 0)
+
+    refusal = share(ann, "cy", `style != "top rope"`)
+    expect refusal.status() == 400
+    expect refusal.text_at("error") == "a style is onsight, flash, redpoint, top_rope or attempt"
+    expect totals_in(shared_pyramid(cy, "ann")) == (4, 0, 0)
   })
 }
 
@@ -208,7 +222,36 @@ test "a formula may be bare words, and any comparison with an unknown field name
   })
 }
 
+test "words with a parenthesis or a comparison among them are refused as a formula" {
+  with_server(() => {
+    ann = climber_with_punctuated_names("ann")
+    for condition in ["(sport or trad)", "sport and falls = 0"] {
+      refusal = own_pyramid(ann, condition)
+      expect refusal.status() == 400 and refusal.body == `{"error":"there's no field named sport"}`
+    }
+  })
+}
+
 // ## Limits
+
+fn any_of_copies(count: Size, part: Text) -> Text { List.filled(count, part).join(" or ") }
+
+test "a condition may have 50 comparisons, and more are unknown words only if they're bare" {
+  with_server(() => {
+    ann = climber_with_punctuated_names("ann")
+    expect totals_in(own_pyramid(ann, any_of_copies(50, "not outdoors"))) == (0, 0, 4)
+    expect totals_in(own_pyramid(ann, any_of_copies(50, "falls = 0"))) == (4, 0, 0)
+    for bare in ["not outdoors", "sport"] {
+      refusal = own_pyramid(ann, any_of_copies(51, bare))
+      expect refusal.status() == 400 and refusal.text_at("code") == "unknown_words"
+    }
+
+    for part in ["falls = 0", "top rope"] {
+      refusal = own_pyramid(ann, any_of_copies(51, part))
+      expect refusal.status() == 400 and not refusal.body.contains(`"code"`)
+    }
+  })
+}
 
 const two_likes = `route like "la %" or route like "el %"`
 const three_likes = `route like "la %" or route like "el %" or route like "le %"`

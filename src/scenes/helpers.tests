@@ -289,6 +289,21 @@ pub fn with_indoor_share(scene: fn(TestClient, TestClient)) {
   })
 }
 
+const punctuated_sheet = """
+  date,crag,route,discipline,outdoors,system,grade,style
+  2025-03-01,Siurana,La Rambla,sport,true,french,7a,onsight
+  2026-03-02,Siurana,La « Rose »,sport,true,french,7a,flash
+  2026-03-03,Stanage,Et puis…,trad,true,french,6a,top_rope
+  2026-03-04,Stanage,Et puis...,trad,true,french,6a,redpoint
+  """
+
+pub fn climber_with_punctuated_names(name: Str) -> TestClient {
+  client = climber(name)
+  expect imported(client, punctuated_sheet) == (4, 0)
+  expect totals_in(own_pyramid(client)) == (4, 0, 0)
+  client
+}
+
 // ## Changing the database behind the server's back
 
 // This is much quicker than logging them.

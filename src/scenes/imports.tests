@@ -8,9 +8,9 @@ import server/test_db
 import /src/main { with_server }
 import /src/model { Climb }
 import ./helpers {
-  berlin_at, climber, coach, copy_every_ascent, dated_levels_in, downloaded, header, imported,
-  levels_in, listed_climbs, log, own_pyramid, preview, sample_sheet, send, send_sheet, share,
-  shared_pyramid, sheet_of,
+  berlin_at, climber, climber_with_punctuated_names, coach, copy_every_ascent, dated_levels_in,
+  downloaded, header, imported, levels_in, listed_climbs, log, own_pyramid, preview, sample_sheet,
+  send, send_sheet, share, shared_pyramid, sheet_of,
 }
 
 with main
@@ -132,6 +132,26 @@ test "a sheet may be as a European spreadsheet saves it, but not in Latin-1" {
         date: "2026-03-01",
       },
     ]
+  })
+}
+
+test "an import ignores its content type and idempotency key, and reads numbers as JSON does" {
+  with_server(() => {
+    ann = climber_with_punctuated_names("ann")
+      .with_header("content-type", "text/plain")
+      .with_header("idempotency-key", "k")
+    replies = ["2.0", "2.0", "3", "02"].map(falls => {
+      sheet = "{header}\n2026-06-01,Siurana,A,sport,true,french,7a,redpoint,{falls},0"
+      ann.call_with_bytes("POST", "/ascents.csv", sheet)
+    })
+
+    expect replies[0].body == `{"added":1,"skipped":0}`
+    expect replies[1].body == `{"added":0,"skipped":1}`
+    expect replies[2].body == `{"added":1,"skipped":0}`
+
+    refusal = replies[3]
+    expect refusal.status() == 400 and refusal.int_at("problems.size") == 1
+    expect refusal.int_at("problems.0.row") == 2 and refusal.text_at("problems.0.field") == "falls"
   })
 }
 

@@ -4,8 +4,9 @@ import server/scenarios { TestClient }
 import /src/main { with_server }
 import /src/model { Climb }
 import ./helpers {
-  berlin_at, climber, coach, dated_levels_in, downloaded, imported, levels_in, log, own_pyramid,
-  respellings, send, send_named, share, shared_pyramid, sheet_of, totals_in,
+  berlin_at, climber, climber_with_punctuated_names, coach, dated_levels_in, downloaded, imported,
+  levels_in, log, own_pyramid, respellings, send, send_named, share, shared_pyramid, sheet_of,
+  totals_in,
 }
 
 with main
@@ -106,6 +107,16 @@ test "a search sees the spaces between words, but not those beside punctuation" 
   with_server(() => {
     ann = climber_with_pair("route", found, other)
     expect dated_levels_in(own_pyramid(ann, search)) == ["7a|1|2025-03-01"]
+  })
+}
+
+test "a share's search doesn't see a space beside a quote either" {
+  with_server(() => {
+    (ann, cy) = (climber_with_punctuated_names("ann"), coach("cy"))
+    expect share(ann, "cy", `not route like "la %"`).status() == 204
+    expect totals_in(shared_pyramid(cy, "ann")) == (3, 0, 0)
+    expect totals_in(shared_pyramid(cy, "ann", `route contains "rose"`)) == (1, 0, 2)
+    expect totals_in(shared_pyramid(cy, "ann", `route contains "rambla"`)) == (0, 0, 3)
   })
 }
 

@@ -4,8 +4,8 @@ import server/scenarios { Reply, anonymous, as_user, served_routes }
 import /src/main { with_server }
 import /src/model { Climb }
 import ./helpers {
-  credentials, downloaded, pyramid_paths, sample_sheet, shared_pyramid, totals_in,
-  with_indoor_share,
+  climber_with_punctuated_names, coach, credentials, downloaded, pyramid_paths, sample_sheet,
+  shared_pyramid, totals_in, with_indoor_share,
 }
 
 with main
@@ -95,8 +95,18 @@ test "each route refuses a parameter that it doesn't take, once it knows who is 
   })
 }
 
-test "the charts and the accounts ignore a query" {
+test "the first stray parameter is named, before a share is looked for or a condition is read" {
   with_server(() => {
+    (ann, cy) = (climber_with_punctuated_names("ann"), coach("cy"))
+    expect_refusal_of("zeta", ann.get("/pyramid?system=french&zeta=1&alpha=2"))
+    expect_refusal_of("zeta", cy.get("/climbers/nobody/pyramid?system=french&zeta=1"))
+    expect shared_pyramid(cy, "nobody", "crimpy").status() == 404
+  })
+}
+
+test "the health check, the charts and the accounts ignore a query" {
+  with_server(() => {
+    expect anonymous().get("/healthz?x=1").status() == 200
     expect anonymous().get("/systems?v=2").status() == 200
     account = credentials("ann").put("role", "climber").finish()
     expect anonymous().post("/join?v=2", account).status() == 201
