@@ -34,13 +34,9 @@ claim before reports.report(_, view, _) inside db.snapshot {
 // A snapshot holds a connection for as long as its statements take, so it has to wait for a turn.
 claim before db.snapshot(_, _) inside slots.run_when_free { true }
 
-fn add_routes(edit router: http.Router<Text>) {
-  charts.add_routes(edit router)
-  add_routes_with_data(edit router)
-}
-
-// Any route that uses the database belongs here, where the test of secrets will find it.
-fn add_routes_with_data(edit router: http.Router<Text>) {
+// Only the test of secrets does without the charts, and main.tests says why.
+fn add_routes(edit router: http.Router<Text>, has_charts: Bool) {
+  if has_charts { charts.add_routes(edit router) }
   accounts.add_routes(edit router)
   ascents.add_routes(edit router)
   logbooks.add_routes(edit router)
@@ -49,8 +45,10 @@ fn add_routes_with_data(edit router: http.Router<Text>) {
   router.health("/healthz", () => true)
 }
 
+fn main() { serve(has_charts: true) }
+
 // HOSTS lists the names that the server answers to, and DATABASE_URL names the database.
-fn main() {
+fn serve(has_charts: Bool) {
   system.private_file_modes()  // so that this machine's other users can't read what it saves
   host = settings.host("HOST") else "127.0.0.1"
   port = settings.port("PORT") else 8080
@@ -72,7 +70,7 @@ fn main() {
         http_config,
         request => members_sql.identify_caller(request, database.accounts),
         http.json_errors,
-        add_routes,
+        router => add_routes(edit router, has_charts),
         order: parameters.RefuseStrays {},
       )
     }

@@ -14,25 +14,11 @@ pub fn with_older_database(steps: Int, rows: [Sql], autostart: Bool = true, scen
 
 // `two_worlds` tries each word that it has seen in each input. With all the grades of /systems,
 // which reads no data, that takes five times as long.
-fn serve_without_charts() {
-  with Db = db.open_from_settings(db.all_serializable()), session.Sessions = session_sql.in_db() {
-    http.serve(
-      "127.0.0.1",
-      8090,
-      http.Config {},
-      request => members_sql.identify_caller(request, database.accounts),
-      http.json_errors,
-      add_routes_with_data,
-      order: parameters.RefuseStrays {},
-    )
-  }
-}
-
 pub fn with_server_but_no_charts(scene: fn()) {
   test_db.run(main_without_charts, database.Migrations.steps, scene)
 }
 
 fn main_without_charts() -> u8 {
-  serve_without_charts() catch _ { return 1 }
+  serve(has_charts: false) catch _ { return 1 }
   0
 }
