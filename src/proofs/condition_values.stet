@@ -1,5 +1,5 @@
 // What a condition means, for the claim that `resolve` keeps its meaning.
-part of conditions
+part of condition_values
 
 // Whether the database is to select this row, by the library's own meaning of each comparison.
 spec fn selects(filter: Filter, row: Record) -> Bool {
@@ -19,12 +19,12 @@ spec fn accepts(filter: Filter, system: System?, grade: Grade, row: Record) -> B
     :none_of(parts) => every part in parts { not accepts(part, system, grade, row) }
     :compare(left, comparison, right) if names_grade(left) => system is some(to)
       and grade.convert(to) is some(shown)
-      and grade_named_by(right, to) is some(limit)
-      and compares(shown, comparison, limit)
+      and grade_named_by(right, to) is some(named)
+      and compares(shown, comparison, named)
     :compare(left, comparison, right) if names_grade(right) => system is some(to)
       and grade.convert(to) is some(shown)
-      and grade_named_by(left, to) is some(limit)
-      and compares(limit, comparison, shown)
+      and grade_named_by(left, to) is some(named)
+      and compares(named, comparison, shown)
     :one_of(field, values) if names_grade(field) => system is some(to)
       and grade.convert(to) is some(shown)
       and any value in values { grade_named_by(:value(value), to) == some(shown) }
@@ -52,7 +52,7 @@ spec fn has_grade(row: Record, grade: Grade) -> Bool {
     and every other: Grade { (code == code_of(other)) == (other == grade) }
 }
 
-spec fn says_the_same(resolved: Filter, typed: Filter, system: System?) -> Bool {
+pub spec fn says_the_same(resolved: Filter, typed: Filter, system: System?) -> Bool {
   every grade: Grade {
     every row: Record {
       if has_grade(row, grade) { selects(resolved, row) == accepts(typed, system, grade, row) }
