@@ -68,16 +68,16 @@ pub fn climbers_of(coach: SignedIn<Text>) -> sql.Rows<Person> {
   Profiles.whole().any_owner_read<Person>("id in (select climber_id from {shares_with(coach)})")
 }
 
-// What a pyramid is built from. Only this module can make one. `limit` is the condition that the
-// climber put on their share.
+// What a pyramid is built from. Only this module can make one. `share` is the condition that the
+// climber put on their share, and accepts everything in their own view.
 pub check View {
   pub readonly ascents: sql.Rows<Ascents>,
-  pub readonly limit: Condition,
+  pub readonly share: Condition,
   pub readonly is_own: Bool,
 }
 
 pub fn own_view(climber: SignedIn<Text>) -> View {
-  View { ascents: Ascents.readable(climber.owner()), limit: conditions.no_limit(), is_own: true }
+  View { ascents: Ascents.readable(climber.owner()), share: conditions.everything(), is_own: true }
 }
 
 // Fails with the same 404 whether the climber hasn't shared or doesn't exist.
@@ -85,7 +85,7 @@ pub fn shared_view(edit tx: Tx, coach: SignedIn<Text>, climber_name: Str) -> Vie
   // There's no view without a share that this call has found, or without that share's condition.
   claim if succeeds {
     any db.Tx.one<Received>(_, _) returned found {
-      found is some(given) and given.condition == result.limit
+      found is some(given) and given.condition == result.share
     }
   }
 
@@ -97,5 +97,5 @@ pub fn shared_view(edit tx: Tx, coach: SignedIn<Text>, climber_name: Str) -> Vie
 
   // The rows test the share too, so no statement on them can reach an ascent that isn't shared.
   ascents = Ascents.whole().shared().where("climber_id = (select climber_id from {share})")
-  View { ascents: ascents.read_only(), limit: received.condition, is_own: false }
+  View { ascents: ascents.read_only(), share: received.condition, is_own: false }
 }

@@ -50,9 +50,9 @@ pub fn expected_rows(log: [Climb], system: Str, tests: [Test]) -> List<Text> {
   rows
 }
 
-// Returns `routes`, `by_system` and `by_condition`, for a viewer whose share has that limit.
-pub fn expected_totals(log: [Climb], system: Str, limit: Test, asked: Test) -> (Int, Int, Int) {
-  sends = sends_that_pass(log, [limit])
+// Returns `routes`, `by_system` and `by_condition`, for a viewer whose share accepts `shared`.
+pub fn expected_totals(log: [Climb], system: Str, shared: Test, asked: Test) -> (Int, Int, Int) {
+  sends = sends_that_pass(log, [shared])
   shown = sends.filter(climb => (climb.discipline == "boulder") == (system is "font" | "hueco"))
   accepted = shown.count(climb => asked.accepts(climb))
   (accepted, sends.size - shown.size, shown.size - accepted)
@@ -177,12 +177,12 @@ fn Test.accepts(self, climb: Climb) -> Bool {
     :among(field, words) => words.has(field.of(climb))
     :contains(field, part) => field.of(climb).contains(part)
     :starts_with(field, part) => field.of(climb).starts_with(part)
-    :slips(sign, limit, are_falls) =>
-      sign.holds(if are_falls { climb.falls } else { climb.rests }, limit)
+    :slips(sign, count, are_falls) =>
+      sign.holds(if are_falls { climb.falls } else { climb.rests }, count)
     :date(sign, day) => sign.holds(climb.date, day)
-    :grade(system, sign, limit, is_on_right) => {
+    :grade(system, sign, named, is_on_right) => {
       rank = rank_in(system, climb) else return sign is :unequal
-      if is_on_right { sign.holds(limit, rank) } else { sign.holds(rank, limit) }
+      if is_on_right { sign.holds(named, rank) } else { sign.holds(rank, named) }
     }
   }
 }

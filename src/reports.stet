@@ -15,6 +15,7 @@ import ./climbs { Style }
 import ./conditions { Condition }
 import ./grades { System }
 import ./pyramid { Entry, LeftOut, Pyramid }
+import ./condition_sql
 
 pub fn add_routes(edit router: http.Router<Text>) {
   // A full log takes a third of the default CPU time, which leaves too little on a slow machine.
@@ -102,15 +103,15 @@ spec fn shows(shown: Report, built: Pyramid) -> Bool {
 
 fn report(edit tx: Tx, view: View, choices: Choices) -> Report {
   // The pyramid is of all the rows that were read. It hides those that the database found outside
-  // this view's limit, and of the rest it wants just those that passed the condition that was
+  // this view's share, and of the rest it wants just those that passed the condition that was
   // typed.
   claim before pyramid.build(entries, system) {
     system == choices.system and any conditions.read(typed, read_in, _, _) returned wanted {
       typed == choices.condition
         and read_in == system
-        and any conditions.hidden_ids(_, limited) returned outside {
+        and any condition_sql.hidden_ids(_, limited) returned outside {
           identical(limited, view)
-            and any conditions.accepted_ids(_, viewed, skipped, asked) returned ids {
+            and any condition_sql.accepted_ids(_, viewed, skipped, asked) returned ids {
               identical(viewed, view)
                 and skipped == outside.keys()
                 and asked == wanted
@@ -129,22 +130,22 @@ fn report(edit tx: Tx, view: View, choices: Choices) -> Report {
   // Only the climber is ever sent a pyramid that doesn't say what limits it.
   claim if succeeds {
     match result.share {
-      some(share) => not view.is_own and share == view.limit
+      some(share) => not view.is_own and share == view.share
       none => view.is_own
     }
   }
 
   // This comes first, since a refusal shouldn't wait for a slow share.
   condition = conditions.read(choices.condition, choices.system, view, Clock.now())
-  hidden = conditions.hidden_ids(edit tx, view)
-  accepted = conditions.accepted_ids(edit tx, view, hidden.keys(), condition)
+  hidden = condition_sql.hidden_ids(edit tx, view)
+  accepted = condition_sql.accepted_ids(edit tx, view, hidden.keys(), condition)
   log = tx.all<Logged>("select * from {view.ascents}")
   Pyramid { levels, left_out } =
     pyramid.build(log.map(logged => logged.entry(hidden, accepted)), choices.system)
   Report {
     system: choices.system,
     condition: condition.formula,
-    share: if view.is_own { none } else { view.limit },
+    share: if view.is_own { none } else { view.share },
     routes: levels.sum(level => level.routes),
     left_out,
     levels: levels.map(level => {

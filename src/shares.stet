@@ -22,10 +22,10 @@ data NewShare is Json { coach: Text, condition: conditions.Typed = "", system: S
 // Sharing again with the same coach replaces the condition.
 fn share(climber: SignedIn<Text>, edit tx: Tx, new: NewShare) {
   coach_id = id_of_coach(edit tx, new.coach)
-  limit = conditions.read(new.condition, new.system, access.own_view(climber), Clock.now())
+  condition = conditions.read(new.condition, new.system, access.own_view(climber), Clock.now())
   tx.execute("""
     insert into {access.own_shares(climber)} (coach_id, condition, system)
-    values ({coach_id}, {limit.formula}, {limit.system})
+    values ({coach_id}, {condition.formula}, {condition.system})
     on conflict (climber_id, coach_id)
     do update set condition = excluded.condition, system = excluded.system
     """)

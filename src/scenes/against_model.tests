@@ -17,7 +17,7 @@ data Member {
   name: Text,
   client: TestClient,
   climbs: List<Climb> = [],
-  limits: Map<Text, model.Test> = Map(),
+  shares: Map<Text, model.Test> = Map(),
 }
 
 fn Member.log_any(edit self, edit rng: random.Rng) {
@@ -57,14 +57,14 @@ fn Member.delete_any(edit self, edit rng: random.Rng) {
 
 fn Member.share_any(edit self, coach_name: Str, edit rng: random.Rng) {
   system = model.random_system(edit rng)
-  limit = model.random_condition(edit rng, system)
-  status = share(@client, coach_name, limit.typed, system).status()
-  expect status == if limit.is_refused() { 400 } else { 204 }
-  if status == 204 { @limits[coach_name] = limit.test }
+  shared = model.random_condition(edit rng, system)
+  status = share(@client, coach_name, shared.typed, system).status()
+  expect status == if shared.is_refused() { 400 } else { 204 }
+  if status == 204 { @shares[coach_name] = shared.test }
 }
 
 fn Member.stop_sharing(edit self, coach_name: Str) {
-  was_shared = @limits.swap_remove(coach_name) is not none
+  was_shared = @shares.swap_remove(coach_name) is not none
   expect @client.delete("/shares/{coach_name}").status() == if was_shared { 204 } else { 404 }
 }
 
@@ -80,9 +80,9 @@ fn Member.look_at(self, owner: Member, edit rng: random.Rng) {
   path = if is_own { "/pyramid" } else { "/climbers/{owner.name}/pyramid" }
   choices = query(asked.typed, system)
   (reply, sheet) = (@client.get("{path}{choices}"), @client.get("{path}.csv{choices}"))
-  var limit: model.Test = :all([])
+  var shared: model.Test = :all([])
   if not is_own {
-    limit = owner.limits.get(@name) else {
+    shared = owner.shares.get(@name) else {
       expect reply.status() == 404 and sheet.status() == 404
       return
     }
@@ -93,10 +93,10 @@ fn Member.look_at(self, owner: Member, edit rng: random.Rng) {
     return
   }
 
-  expected = model.expected_rows(owner.climbs, system, [asked.test, limit])
+  expected = model.expected_rows(owner.climbs, system, [asked.test, shared])
   expect dated_levels_in(reply) == expected
   expect csv_rows_in(sheet)[1..] == expected
-  expect totals_in(reply) == model.expected_totals(owner.climbs, system, limit, asked.test)
+  expect totals_in(reply) == model.expected_totals(owner.climbs, system, shared, asked.test)
 
   listed = json.decode<ListedShares>(@client.get("/climbers").body).items
   given = if is_own { none } else { listed.first_where(item => item.name == owner.name) }
@@ -133,9 +133,9 @@ test "as members log, import, delete and share, each pyramid and refusal matches
     }
 
     for member in members {
-      sharers = members.filter(other => other.limits.has(member.name)).map(other => other.name)
+      sharers = members.filter(other => other.shares.has(member.name)).map(other => other.name)
       expect names_in(member.client.get("/climbers")) == sharers
-      expect names_in(member.client.get("/shares")) == member.limits.keys().sorted()
+      expect names_in(member.client.get("/shares")) == member.shares.keys().sorted()
 
       // A share's condition hides many of the ascents on which a coach's would be tried.
       for _ in 0..60 { member.look_at(member, edit rng) }
