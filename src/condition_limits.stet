@@ -2,16 +2,27 @@
 // limits of the day on which it was given.
 import error
 import filters { Filter, Operand }
-import server/db_query
+import ./access { View }
 import ./climbs { max_name_chars }
+import ./condition_sql
 
 // On a full log, the library's default of 500 comparisons can hold a connection for 15 seconds.
-pub const limits = db_query.Limits { max_terms: 50 }
+const max_comparisons = 50
 
 // One `like` can cost as much as many other comparisons.
 const max_likes = 2
 
-pub fn check_likes(filter: Filter) {
+// Fails with 400 at the first limit that the filter breaks.
+pub fn check(filter: Filter, view: View) {
+  check_likes(filter)
+  condition_sql.check_fields_and_size(view, filter, max_comparisons)
+
+  // The first release's ids came from a counter, so their gaps show what a share leaves out. The
+  // library can't hide the field, since it's the table's key.
+  error.check(view.is_own or leaves_out_id(filter), "only the climber's own conditions can test id")
+}
+
+fn check_likes(filter: Filter) {
   subjects = subjects_of_likes(filter)
   error.check(subjects.size <= max_likes, "a condition may use like at most {max_likes} times")
 
@@ -33,6 +44,6 @@ fn subjects_of_likes(filter: Filter) -> List<Operand> {
   }
 }
 
-pub fn leaves_out_id(filter: Filter) -> Bool {
+fn leaves_out_id(filter: Filter) -> Bool {
   filter.paths() is some(paths) and not paths.any(path => path.has("id"))
 }

@@ -1,22 +1,20 @@
 // Asks the database which ascents a condition accepts.
-import error
 import filters { Filter, Value }
 import sql { Row }
 import time { Date }
 import server/db { Tx }
 import server/db_query { column }
-import ./access { View }
+import ./access { Ascents, View }
 import ./climbs
-import ./condition_limits
 import ./conditions { Condition }
 
 // Returns the ids of the view's ascents that its share leaves out.
 pub fn hidden_ids(edit tx: Tx, view: View) -> Set<Int> {
-  claim before describe(described, _, rule) {
-    identical(described, view) and identical(rule, view.share.filter())
+  claim before table_of(ascents, rule) {
+    identical(ascents, view.ascents) and identical(rule, view.share.filter())
   }
 
-  claim never uses db_query.table except [describe]
+  claim never uses db_query.table except [table_of]
 
   claim if succeeds and not view.share.formula.is_empty() {
     db_query.build returned _ and any db.Tx.all<Int>(_, _) returned ids {
@@ -25,23 +23,21 @@ pub fn hidden_ids(edit tx: Tx, view: View) -> Set<Int> {
   }
 
   if view.share.formula.is_empty() { return Set() }
-  query = db_query.build(
-    "ascents",
-    filters.everything(),
-    [],
-    _ => describe(view, [], view.share.filter()),
-  )
-  Set.of(
-    tx.all<Int>("select id from {view.ascents} except select id from {query.rows<Accepted>()}")
-  )
+  shown = passing(view.ascents, view.share.filter())
+  Set.of(tx.all<Int>("select id from {view.ascents} except select id from {shown}"))
 }
 
 // Returns the ids of the view's ascents that aren't `hidden`, and pass `condition`. It doesn't try
 // the share's condition again, since that can take most of a minute.
 pub fn accepted_ids(edit tx: Tx, view: View, hidden: [Int], condition: Condition) -> Set<Int> {
-  claim before db_query.build(_, filter, _, _, _) { identical(filter, condition.filter()) }
-  claim before describe(described, skipped, _) { identical(described, view) and skipped == hidden }
-  claim never uses db_query.table except [describe]
+  claim before table_of(ascents, rule) {
+    identical(rule, condition.filter()) and any all_but(viewed, skipped) returned rest {
+      identical(viewed, view) and skipped == hidden and identical(ascents, rest)
+    }
+  }
+
+  claim before db_query.build(_, filter, _, _, _) { identical(filter, filters.everything()) }
+  claim never uses db_query.table except [table_of]
 
   claim if succeeds {
     db_query.build returned _ and any db.Tx.all<Int>(_, _) returned ids {
@@ -49,30 +45,33 @@ pub fn accepted_ids(edit tx: Tx, view: View, hidden: [Int], condition: Condition
     }
   }
 
-  Set.of(tx.all<Int>("select id from {query_for(view, hidden, condition).rows<Accepted>()}"))
+  Set.of(tx.all<Int>("select id from {passing(all_but(view, hidden), condition.filter())}"))
 }
 
-pub fn query_for(view: View, hidden: [Int], condition: Condition) -> db_query.Query {
-  filter = condition.filter()
-  condition_limits.check_likes(filter)
-  query = db_query.build(
-    "ascents",
-    filter,
-    [],
-    _ => describe(view, hidden, filters.everything()),
-    condition_limits.limits,
-  )
+// Fails with 400 if the filter names an unknown field, compares values of different kinds, or has
+// too many comparisons. It sends nothing to the database.
+pub fn check_fields_and_size(view: View, filter: Filter, max_comparisons: Size) {
+  db_query.check_rule("ascents", _ => table_of(view.ascents, filter), db_query.Limits {
+    max_terms: max_comparisons,
+  })
+}
 
-  // The first release's ids came from a counter, so their gaps show what a share leaves out. The
-  // library can't hide the field, since it's the table's key.
-  error.check(
-    view.is_own or condition_limits.leaves_out_id(filter),
-    "only the climber's own conditions can test id",
-  )
-  query
+// Postgres hashes this subquery, and can still scan the log in parallel. `select unnest` would stop
+// that, and with `<> all`, a plan that's reused would search the list for each row.
+fn all_but(view: View, skipped: [Int]) -> sql.Rows<Ascents> {
+  view.ascents.where("id not in (select * from unnest({skipped}::bigint[]))")
+}
+
+// The filter is the table's rule, which the library doesn't limit, so a saved share may be of any
+// size.
+fn passing(ascents: sql.Rows<Ascents>, filter: Filter) -> sql.Rows<Accepted> {
+  db_query
+    .build("ascents", filters.everything(), [], _ => table_of(ascents, filter)).rows<Accepted>()
 }
 
 data Accepted is Row { id: Int }
+
+// ## The fields
 
 data Fields is Row {
   id: Int,
@@ -90,15 +89,13 @@ data Fields is Row {
   date: Date,
 }
 
-fn describe(view: View, skipped: [Int], rule: Filter) -> db_query.Table {
+fn table_of(ascents: sql.Rows<Ascents>, rule: Filter) -> db_query.Table {
   claim if succeeds { identical(result.rule, rule) }
 
-  // Postgres hashes this subquery, and can still scan the log in parallel. `select unnest` would
-  // stop that, and with `<> all`, a plan that's reused would search the list for each row.
   rows: sql.Rows<Fields> = """
     select id, crag, crag_folded, route, route_folded, discipline, outdoors, system,
       system || ' ' || grade as grade, style, falls, rests, date
-    from {view.ascents} where id not in (select * from unnest({skipped}::bigint[]))
+    from {ascents}
     """
 
   db_query.table(

@@ -5,7 +5,7 @@ import json { Json }
 import sql { Row }
 import time { Date }
 import ./access { View }
-import ./condition_sql
+import ./condition_limits
 import ./condition_values
 import ./grades { System }
 import ./phrases
@@ -25,7 +25,7 @@ pub fn read(typed: Typed, system: System?, view: View, now: Moment) -> Condition
   condition = Condition { formula: formula_for(typed, time.date(now)), system }
 
   // "sport and crimpy" parses as two fields, and the library would blame the first.
-  _ = condition_sql.query_for(view, [], condition) catch e {
+  condition_limits.check(condition.filter(), view) catch e {
     fail if is_bare_words(typed) { unknown_words() } else { e }
   }
 
