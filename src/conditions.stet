@@ -22,25 +22,18 @@ pub type Typed = Text where it.size <= 4_000, "must have at most 4,000 bytes"
 // Reads what a climber typed, which is either plain words or a formula. Fails with 400 if it isn't
 // valid for this view, as when it names a field that the log doesn't have.
 pub fn read(typed: Typed, system: System?, view: View, now: Moment) -> Condition {
-  condition = Condition { formula: formula_for(typed, time.date(now)), system }
-
-  // "sport and crimpy" parses as two fields, and the library would blame the first.
+  condition = Condition { formula: phrases.to_formula(typed, time.date(now)) else typed, system }
   condition_limits.check(condition.filter(), view) catch e {
-    fail if is_bare_words(typed) { unknown_words() } else { e }
+    fail if is_refused_as_words(typed, condition.formula) { unknown_words() } else { e }
   }
 
   condition
 }
 
-fn formula_for(typed: Str, today: Date) -> Text {
-  if phrases.to_formula(typed, today) is some(formula) { return formula }
-
-  // The parser's own message only helps someone who meant to write a formula.
-  _ = filters.parse(typed) catch e {
-    fail if typed.find_in(formula_signs) is none { unknown_words() } else { e }
-  }
-
-  typed
+// The library's messages only help someone who meant to write a formula. Bare words such as "sport
+// and crimpy" do parse, but as two fields, and it would blame the first.
+fn is_refused_as_words(typed: Str, formula: Str) -> Bool {
+  typed.find_in(formula_signs) is none and (is_bare_words(typed) or not parses(formula))
 }
 
 const formula_signs = ascii_set(`=<>("`)
@@ -50,8 +43,12 @@ const formula_signs = ascii_set(`=<>("`)
 fn is_bare_words(typed: Str) -> Bool {
   lower = typed.lower_ascii()
   words = lower.words().filter(word => word != "not")
-  typed.find_in(formula_signs) is none
-    and words.split_where(word => word is "and" | "or").all(between => between.size <= 1)
+  words.split_where(word => word is "and" | "or").all(between => between.size <= 1)
+}
+
+fn parses(formula: Str) -> Bool {
+  _ = filters.parse(formula) catch _ { return false }
+  true
 }
 
 fn unknown_words() -> error.Error {
