@@ -3,8 +3,14 @@
 // shape.
 import time { Date, YearMonth }
 
-// A filler is a word that adds nothing, such as "all".
-type Topic = discipline | style | place | period | since(Date) | before(Date) | slips | filler
+// Returns none unless every word is understood, since skipping one would count the wrong ascents.
+pub fn to_formula(text: Str, today: Date) -> Text? {
+  groups = grouped(try clauses_in(text, today))
+  if not describes_one_set(groups) { return none }
+  groups.map(group => group.formula()).filter(formula => not formula.is_empty()).join(" and ")
+}
+
+type Topic = discipline | style | place | period | since(Date) | before(Date) | slips
 
 fn Topic.is_kind_of_climb(self) -> Bool { self is :discipline | :style | :place }
 fn Topic.is_date(self) -> Bool { self is :period | :since(_) | :before(_) }
@@ -12,48 +18,59 @@ fn Topic.is_date(self) -> Bool { self is :period | :since(_) | :before(_) }
 // Whether clauses on this topic are alternatives, as in "sport and trad". Otherwise each applies.
 fn Topic.has_alternatives(self) -> Bool { @is_kind_of_climb() or self is :period }
 
-// An empty formula accepts every ascent.
-data Clause { topic: Topic, formula: Text }
+// How a clause is joined to the one before it. A comma is the same as "and".
+type Joint = unjoined | by_and | by_or
 
-// Returns none unless every word is understood, since skipping one would count the wrong ascents.
-pub fn to_formula(text: Str, today: Date) -> Text? {
-  spaced = text.lower_ascii().replace(",", " , ")
-  var words = Words { all: spaced.words().list() }, groups = List<List<Clause>>()
-  var topics = List<Topic>()
-  var has_discipline = false  // since the last comma, "and" or "or"
-  while not words.are_used_up() {
-    if words.eat(["all"]) or (has_discipline and words.eat(general_nouns)) {
-      topics.push(:filler)
-      continue
-    }
-
-    is_alternative = words.eat(["or", ", or"])
-    is_joined = is_alternative or words.eat(["and", ", and", ","])
-    clause = try words.clause(today)
-    topic = clause.topic
-    topics.push(topic)
-    has_discipline = topic == :discipline or (has_discipline and not is_joined)
-    if topic.has_alternatives() and groups.last() is some(group) and group[0].topic == topic {
-      // "top rope flashes" and "routes, sport" aren't alternatives.
-      if not is_joined or clause.formula.is_empty() or group[0].formula.is_empty() { return none }
-      groups[groups.size - 1].push(clause)
-      continue
-    }
-
-    // "sport or outdoors" and "outdoor routes and indoor boulders" need a formula's parentheses.
-    is_repeated = topic.has_alternatives() and groups.any(group => group[0].topic == topic)
-    if is_alternative or is_repeated { return none }
-    groups.push([clause])
-  }
-
-  if surrounds_alternatives(groups) or not gives_dates_once(topics) { return none }
-  groups.map(either).filter(formula => not formula.is_empty()).join(" and ")
+data Clause {
+  topic: Topic,
+  formula: Text,  // empty if it accepts every ascent, as "routes" does
+  joint: Joint,
+  follows_filler: Bool,  // only for `gives_dates_once`, where a filler keeps two dates apart
 }
 
-// "Outdoor sport and trad onsights" could be one set of climbs or two.
-fn surrounds_alternatives(groups: [List<Clause>]) -> Bool {
+// A run of alternatives, or else a single clause.
+data Group { topic: Topic, clauses: List<Clause> }
+
+fn grouped(take clauses: List<Clause>) -> List<Group> {
+  var groups = List<Group>()
+  for clause in take clauses {
+    topic = clause.topic
+    if topic.has_alternatives() and groups.last() is some(group) and group.topic == topic {
+      groups[groups.size - 1].clauses.push(clause)
+    } else {
+      groups.push(Group { topic, clauses: [clause] })
+    }
+  }
+
+  groups
+}
+
+fn Group.formula(self) -> Text {
+  joined = @clauses.map(clause => clause.formula).join(" or ")
+  if @clauses.size > 1 { "({joined})" } else { joined }
+}
+
+// ## README.md's rules for words, in its order
+
+fn describes_one_set(groups: [Group]) -> Bool {
+  groups.all(is_joined_properly)
+    and not repeats_a_topic(groups)
+    and not surrounds_alternatives(groups)
+    and gives_dates_once(groups)
+}
+
+// This refuses "sport or outdoors", "top rope flashes" and "routes and boulders", in that order.
+fn is_joined_properly(group: Group) -> Bool {
+  clauses = group.clauses
+  clauses[0].joint != :by_or
+    and clauses[1..].all(clause => clause.joint != :unjoined)
+    and (clauses.size == 1 or clauses.all(clause => not clause.formula.is_empty()))
+}
+
+// "Outdoor routes and indoor boulders" needs a formula's parentheses.
+fn repeats_a_topic(groups: [Group]) -> Bool {
   for at, group in groups {
-    if group.size > 1 and names_a_kind(groups[..at]) and names_a_kind(groups[at + 1..]) {
+    if group.topic.has_alternatives() and groups[..at].any(other => other.topic == group.topic) {
       return true
     }
   }
@@ -61,26 +78,46 @@ fn surrounds_alternatives(groups: [List<Clause>]) -> Bool {
   false
 }
 
-fn names_a_kind(groups: [List<Clause>]) -> Bool {
-  groups.any(group => group[0].topic.is_kind_of_climb())
+// "Outdoor sport and trad onsights" could be one set of climbs or two.
+fn surrounds_alternatives(groups: [Group]) -> Bool {
+  for at, group in groups {
+    if group.clauses.size > 1 and names_a_kind(groups[..at]) and names_a_kind(groups[at + 1..]) {
+      return true
+    }
+  }
+
+  false
 }
 
-fn gives_dates_once(topics: [Topic]) -> Bool {
-  first = topics.find_where(topic => topic.is_date()) else return true
-  last = topics.find_last_where(topic => topic.is_date()) else panic("there's a first")
-  match topics[first..=last] {
+fn names_a_kind(groups: [Group]) -> Bool { groups.any(group => group.topic.is_kind_of_climb()) }
+
+fn gives_dates_once(groups: [Group]) -> Bool {
+  first = groups.find_where(group => group.topic.is_date()) else return true
+  last = groups.find_last_where(group => group.topic.is_date()) else panic("there's a first")
+  span = groups[first..=last]
+  if span.flat_map(group => group.clauses)[1..].any(clause => clause.follows_filler) {
+    return false
+  }
+
+  match span.map(group => group.topic) {
     [_] => true
     [:since(start), :before(end)] | [:before(end), :since(start)] => start < end
-    several => several.all(topic => topic is :period)
+    else => false
   }
 }
 
-// After a discipline these add nothing, as in "sport routes". Otherwise they name every discipline.
-const general_nouns: [Str] = ["ascents", "climbs", "routes", "sends"]
+// ## Reading the words
 
-fn either(clauses: List<Clause>) -> Text {
-  joined = clauses.map(clause => clause.formula).join(" or ")
-  if clauses.size > 1 { "({joined})" } else { joined }
+fn clauses_in(text: Str, today: Date) -> List<Clause>? {
+  spaced = text.lower_ascii().replace(",", " , ")
+  var words = Words { all: spaced.words().list() }, clauses = List<Clause>()
+  loop {
+    follows_filler = words.eat_fillers(clauses)
+    if words.are_used_up() { return clauses }
+    joint = words.joint()
+    (topic, formula) = try words.topic_and_formula(today)
+    clauses.push(Clause { topic, formula, joint, follows_filler })
+  }
 }
 
 type Words { all: List<Str>, at: Size = 0 }
@@ -100,6 +137,35 @@ fn Words.eat(edit self, phrases: [Str]) -> Bool {
   false
 }
 
+// After a discipline these add nothing, as in "sport routes". Otherwise they name every discipline.
+const general_nouns: [Str] = ["ascents", "climbs", "routes", "sends"]
+
+// Moves past any words that add nothing to the earlier clauses, and returns whether there were any.
+fn Words.eat_fillers(edit self, earlier: [Clause]) -> Bool {
+  start = @at
+  while @all.get(@at) is some(word) and is_filler(word, earlier) { @at += 1 }
+  @at > start
+}
+
+fn is_filler(word: Str, earlier: [Clause]) -> Bool {
+  word == "all" or (general_nouns.has(word) and has_discipline_since_joint(earlier))
+}
+
+// Whether a discipline has been named since the last comma, "and" or "or".
+fn has_discipline_since_joint(clauses: [Clause]) -> Bool {
+  for clause in reverse clauses {
+    if clause.topic == :discipline { return true }
+    if clause.joint != :unjoined { break }
+  }
+
+  false
+}
+
+fn Words.joint(edit self) -> Joint {
+  if @eat(["or", ", or"]) { return :by_or }
+  if @eat(["and", ", and", ","]) { :by_and } else { :unjoined }
+}
+
 const fixed_clauses: [([Str], Topic, Str)] = [
   (["sport"], :discipline, `discipline = "sport"`),
   (["trad"], :discipline, `discipline = "trad"`),
@@ -117,24 +183,24 @@ const fixed_clauses: [([Str], Topic, Str)] = [
   (["without rests"], :slips, "rests = 0"),
 ]
 
-fn Words.clause(edit self, today: Date) -> Clause? {
+fn Words.topic_and_formula(edit self, today: Date) -> (Topic, Text)? {
   for (phrases, topic, formula) in fixed_clauses {
-    if @eat(phrases) { return Clause { topic, formula } }
+    if @eat(phrases) { return (topic, formula) }
   }
 
   if @eat(["since"]) {
     start = (try @period(today)).first
-    return Clause { topic: :since(start), formula: "date >= {start}" }
+    return (:since(start), "date >= {start}")
   }
 
   if @eat(["before"]) {
     end = (try @period(today)).first
-    return Clause { topic: :before(end), formula: "date < {end}" }
+    return (:before(end), "date < {end}")
   }
 
   _ = @eat(["in", "on"])
   period = try @period(today)
-  Clause { topic: :period, formula: "date >= {period.first} and date <= {period.last}" }
+  (:period, "date >= {period.first} and date <= {period.last}")
 }
 
 // ## Periods

@@ -48,6 +48,12 @@ test "words that could be misread aren't read at all" {
   expect read(text) is none
 }
 
+test "a word that adds nothing keeps two dates apart, but not other alternatives" {
+  expect read("since 2025 all before 2026") is none and read("trad in 2025 routes and 2026") is none
+  expect read("trad routes since 2025 all") == `discipline = "trad" and date >= 2025-01-01`
+  expect read("flashes all and onsights") == `(style = "flash" or style = "onsight")`
+}
+
 test "a period runs from its first day to its last" {
   expect read("last winter", "2028-03-01") == "date >= 2027-12-01 and date <= 2028-02-29"
   expect read("last fall") == "date >= 2026-09-01 and date <= 2026-11-30"
@@ -175,7 +181,7 @@ test "two descriptions accept some climbs of each and no others, or are refused"
   }
 }
 
-// ## Against README.md's two rules
+// ## Against README.md's rules for surrounded alternatives and for dates
 
 // Calls `check` with every selection of the pieces that has no topic twice, in every order.
 fn each_arrangement(start: [Word], pieces: [Word], check: fn([Word])) {
