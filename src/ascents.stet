@@ -14,6 +14,7 @@ import server/verbs { Verbs }
 import ./access { Ascents }
 import ./climbs { Discipline, Style }
 import ./grades { System }
+import ./spelling
 
 pub fn add_routes(edit router: http.Router<Text>) {
   router.change("POST /ascents", log_ascent)
@@ -25,7 +26,7 @@ pub fn add_routes(edit router: http.Router<Text>) {
 const max_ascents = 50_000
 
 pub type Name = Text
-  where it.char_count() <= climbs.max_name_chars and not climbs.folded(it).is_empty(),
+  where it.char_count() <= spelling.max_name_chars and not spelling.folded(it).is_empty(),
     "must have 1 to 100 characters"
 
 pub type Tally = Int where 0 <= it <= 10_000
@@ -95,11 +96,11 @@ pub fn NewAscent.checked(self, now: Moment) -> Checked {
 
   Checked {
     crag: unicode.trim(@crag),
-    crag_folded: climbs.folded(@crag),
+    crag_folded: spelling.folded(@crag),
     route: unicode.trim(@route),
-    route_folded: climbs.folded(@route),
+    route_folded: spelling.folded(@route),
     facts: Facts {
-      route_key: climbs.route_key(@discipline.family, @crag, @route),
+      route_key: spelling.route_key(@discipline.family, @crag, @route),
       discipline: @discipline,
       outdoors: @outdoors,
       system: @system,

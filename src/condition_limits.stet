@@ -3,8 +3,8 @@
 import error
 import filters { Filter, Operand }
 import ./access { View }
-import ./climbs { max_name_chars }
 import ./condition_sql
+import ./spelling { max_name_chars }
 
 // On a full log, the library's default of 500 comparisons can hold a connection for 15 seconds.
 const max_comparisons = 50

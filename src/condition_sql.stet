@@ -5,8 +5,8 @@ import time { Date }
 import server/db { Tx }
 import server/db_query { column }
 import ./access { Ascents, View }
-import ./climbs
 import ./conditions { Condition }
+import ./spelling
 
 // Returns the ids of the view's ascents that its share leaves out.
 pub fn hidden_ids(edit tx: Tx, view: View) -> Set<Int> {
@@ -118,5 +118,5 @@ fn table_of(ascents: sql.Rows<Ascents>, rule: Filter) -> db_query.Table {
 }
 
 fn folded(value: Value) -> Value {
-  if value is :text(name) { :text(climbs.folded(name)) } else { value }
+  if value is :text(name) { :text(spelling.folded(name)) } else { value }
 }

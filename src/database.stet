@@ -10,6 +10,10 @@ pub type Migrations {}
 
 // At startup the server runs any of these that it hasn't run before. To change a table, add a step
 // at the end, and never edit one that has run.
+//
+// Each change to `spelling.folded` has a step that does the same to the saved names, and works out
+// their `spelling.route_key` again. Such a step blocks a rollback, since an older build would save
+// a repeat under its old key.
 pub Migrations is db.Schema {
   steps = [
     // Another app has another id, so neither starts on the other's database.
@@ -82,8 +86,7 @@ pub Migrations is db.Schema {
       "drop_ascent_id_counter",
       "alter table ascent alter column id drop default; drop sequence ascent_id_seq",
     ),
-    // This does what `climbs.folded` does to quotes, and what `climbs.route_key` does. An older
-    // build would save a repeat under its old key.
+    // Straightens curly quotes and apostrophes in the folded names.
     db.step(
       "straighten_quotes_in_names",
       """
@@ -101,8 +104,8 @@ pub Migrations is db.Schema {
         where plain.id = ascent.id and (plain.crag, plain.route) <> (crag_folded, route_folded)
         """,
     ).block_rollback(),
-    // This does the same for invisible characters, dashes and accents. A name in printable ASCII
-    // has none.
+    // Drops invisible characters and Latin letters' accents from the folded names, and makes each
+    // dash a hyphen. A name in printable ASCII has none of those.
     db.step(
       "drop_accents_from_names",
       """
@@ -141,7 +144,7 @@ pub Migrations is db.Schema {
         where plain.id = ascent.id and names <> array[crag_folded, route_folded]
         """,
     ).block_rollback(),
-    // And this does it for French quotes, and the spaces beside punctuation.
+    // Straightens French quotes in the folded names, and drops the spaces beside punctuation.
     db.step(
       "drop_spaces_beside_punctuation",
       """
@@ -161,7 +164,7 @@ pub Migrations is db.Schema {
         where plain.id = ascent.id and names <> array[crag_folded, route_folded]
         """,
     ).block_rollback(),
-    // And this does it for the dotless ı, and accents on Greek letters.
+    // Turns the dotless ı into i in the folded names, and drops Greek letters' accents.
     db.step(
       "fold_turkish_and_greek_names",
       """

@@ -10,6 +10,7 @@ import server/test_db
 import /src/climbs
 import /src/main { with_older_database }
 import /src/model { Climb }
+import /src/spelling
 import ./helpers {
   cells_of, berlin_at, climber, coach, dated_levels_in, downloaded, expect_round_trip, levels_in,
   log, own_pyramid, respellings, send_named, share, share_as_before, shared_pyramid,
@@ -270,9 +271,9 @@ test "whatever characters a saved ascent's names have, it ends up as a new one i
       migrated = db.all<SavedNames>("select * from ascent")
       expect migrated.size == rows.size
       for row in migrated {
-        expect row.crag_folded == climbs.folded(row.crag)
-        expect row.route_folded == climbs.folded(row.route)
-        expect row.route_key == climbs.route_key(row.discipline.family, row.crag, row.route)
+        expect row.crag_folded == spelling.folded(row.crag)
+        expect row.route_folded == spelling.folded(row.route)
+        expect row.route_key == spelling.route_key(row.discipline.family, row.crag, row.route)
       }
     }
   })
