@@ -4,8 +4,8 @@ import json
 import time { Date }
 import unicode
 import ./ascents { Ascent, Name, NewAscent, Tally }
+import ./cell_marks
 import ./climbs { Discipline, Style }
-import ./formulas
 import ./grades { System }
 
 pub type Column =
@@ -23,8 +23,8 @@ pub type Column =
 pub fn cells_of(ascent: Ascent) -> List<Text> {
   Column.all.map(column => match column {
     :date => "{ascent.date}"
-    :crag => formulas.marked(ascent.crag)
-    :route => formulas.marked(ascent.route)
+    :crag => cell_marks.marked(ascent.crag)
+    :route => cell_marks.marked(ascent.route)
     :discipline => "{ascent.discipline.name}"
     :outdoors => "{ascent.outdoors}"
     :system => "{ascent.system.name}"
@@ -106,7 +106,7 @@ fn Header.read_cell<T: Owned>(
 
 // The database would refuse a NUL too, but without saying which row has it.
 fn name_in(cell: Str) -> Name? {
-  if cell.has(0) { none } else { Name.of(formulas.unmarked(cell)) }
+  if cell.has(0) { none } else { Name.of(cell_marks.unmarked(cell)) }
 }
 
 fn discipline_in(cell: Str) -> Discipline? { Discipline.from_name(cell.lower_ascii()) }

@@ -3,12 +3,13 @@ import sql { Row }
 import time { Date }
 import ./ascents { Facts }
 
-pub data Logged is Row { facts: Facts, place_in_day: Int }
+// What an import needs to know of an ascent that's already in the log.
+pub data LoggedFacts is Row { facts: Facts, place_in_day: Int }
 
 // `at` is the position of a new row among the sheet's ascents.
 pub data Addition { at: Size, place_in_day: Int }
 
-spec fn times_logged(log: [Logged], facts: Facts) -> Int {
+spec fn times_logged(log: [LoggedFacts], facts: Facts) -> Int {
   log.count(logged => logged.facts == facts)
 }
 
@@ -19,11 +20,11 @@ spec fn times_added(added: [Addition], sheet: [Facts], facts: Facts) -> Int {
 }
 
 // Each logged ascent causes one matching row to be skipped, earliest row first.
-spec fn is_new(log: [Logged], sheet: [Facts], at: Int) -> Bool {
+spec fn is_new(log: [LoggedFacts], sheet: [Facts], at: Int) -> Bool {
   0 <= at < sheet.size and times_in(sheet[..at], sheet[at]) >= times_logged(log, sheet[at])
 }
 
-spec fn follows_the_log(added: [Addition], log: [Logged], sheet: [Facts]) -> Bool {
+spec fn follows_the_log(added: [Addition], log: [LoggedFacts], sheet: [Facts]) -> Bool {
   every new in added {
     new.at < sheet.size and every logged in log {
       if logged.facts.date == sheet[new.at].date { logged.place_in_day < new.place_in_day }
@@ -41,7 +42,7 @@ spec fn keeps_the_order(added: [Addition], sheet: [Facts]) -> Bool {
   }
 }
 
-pub fn additions(log: [Logged], sheet: [Facts]) -> List<Addition> {
+pub fn additions(log: [LoggedFacts], sheet: [Facts]) -> List<Addition> {
   claim every at in 0..sheet.size {
     is_new(log, sheet, at) == any new in result { new.at == at }
   }

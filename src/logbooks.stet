@@ -11,7 +11,7 @@ import server/verbs { Verbs }
 import ./access
 import ./ascents { Ascent, Checked }
 import ./columns { Column }
-import ./imports { Addition, Logged }
+import ./imports { Addition, LoggedFacts }
 import ./parameters
 import ./uploads
 
@@ -91,11 +91,11 @@ fn plan(edit tx: Tx, climber: SignedIn<Text>, sheet: [Checked]) -> List<Addition
       planned == result
         and facts == sheet.map(ascent => ascent.facts)
         and compared.size + result.size <= 50_000
-        and any db.Tx.all<Logged>(_, _) returned rows { rows == compared }
+        and any db.Tx.all<LoggedFacts>(_, _) returned rows { rows == compared }
     }
   }
 
-  log = tx.all<Logged>("""
+  log = tx.all<LoggedFacts>("""
     select route_key, discipline, outdoors, system, grade, style, falls, rests, date, place_in_day
     from {access.own_ascents(climber)}
     """)

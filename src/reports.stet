@@ -73,7 +73,7 @@ fn in_turn(member: SignedIn<Text>, build: marks.Snapshot<Tx, Report, error.Error
 
 spec fn are_entries_of(
   entries: [Entry],
-  rows: [Logged],
+  rows: [EntryRow],
   hidden: Set<Int>,
   accepted: Set<Int>,
 ) -> Bool {
@@ -115,7 +115,7 @@ fn report(edit tx: Tx, view: View, choices: Choices) -> Report {
               identical(viewed, view)
                 and skipped == outside.keys()
                 and asked == wanted
-                and any db.Tx.all<Logged>(_, _) returned rows {
+                and any db.Tx.all<EntryRow>(_, _) returned rows {
                   are_entries_of(entries, rows, outside, ids)
                 }
             }
@@ -139,9 +139,9 @@ fn report(edit tx: Tx, view: View, choices: Choices) -> Report {
   condition = conditions.read(choices.condition, choices.system, view, Clock.now())
   hidden = condition_sql.hidden_ids(edit tx, view)
   accepted = condition_sql.accepted_ids(edit tx, view, hidden.keys(), condition)
-  log = tx.all<Logged>("select * from {view.ascents}")
+  log = tx.all<EntryRow>("select * from {view.ascents}")
   Pyramid { levels, left_out } =
-    pyramid.build(log.map(logged => logged.entry(hidden, accepted)), choices.system)
+    pyramid.build(log.map(row => row.entry(hidden, accepted)), choices.system)
   Report {
     system: choices.system,
     condition: condition.formula,
@@ -165,7 +165,8 @@ fn Report.to_sheet(self) -> http.Response {
   sheets.download("pyramid-{@system.name}.csv", sheet)
 }
 
-data Logged is Row {
+// The columns from which a pyramid's `Entry` is made.
+data EntryRow is Row {
   id: Int,
   route_key: Text,
   system: System,
@@ -177,7 +178,7 @@ data Logged is Row {
   place_in_day: Int,
 }
 
-fn Logged.entry(self, hidden: Set<Int>, accepted: Set<Int>) -> Entry {
+fn EntryRow.entry(self, hidden: Set<Int>, accepted: Set<Int>) -> Entry {
   Entry {
     route_key: @route_key,
     grade: @system.grade_named(@grade) else panic("a grade is checked before it's saved"),
