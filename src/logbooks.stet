@@ -74,9 +74,9 @@ fn import_sheet(climber: SignedIn<Text>, request: Request, body: http.TextBody) 
 
 // An `http.Query` would take other values too, and could import what was only meant to be tried.
 fn asks_for_preview(request: Request) -> Bool {
-  match parameters.sent_with(request).map(param => "{param.name}={param.value}") {
-    [] | ["preview=false"] => false
-    ["preview=true"] => true
+  match parameters.values_of(request, "preview") {
+    [] | ["false"] => false
+    ["true"] => true
     else => fail error.bad_request("the only parameter is preview, which must be true or false")
   }
 }
