@@ -10,11 +10,11 @@ import ./spelling
 
 // Returns the ids of the view's ascents that its share leaves out.
 pub fn hidden_ids(edit tx: Tx, view: View) -> Set<Int> {
-  claim before table_of(ascents, rule) {
-    identical(ascents, view.ascents) and identical(rule, view.share.filter())
+  claim before passing(ascents, filter) {
+    identical(ascents, view.ascents) and identical(filter, view.share.filter())
   }
 
-  claim never uses db_query.table except [table_of]
+  claim never uses db_query.table except [passing]
 
   claim if succeeds and not view.share.formula.is_empty() {
     db_query.build returned _ and any db.Tx.all<Int>(_, _) returned ids {
@@ -30,14 +30,13 @@ pub fn hidden_ids(edit tx: Tx, view: View) -> Set<Int> {
 // Returns the ids of the view's ascents that aren't `hidden`, and pass `condition`. It doesn't try
 // the share's condition again, since that can take most of a minute.
 pub fn accepted_ids(edit tx: Tx, view: View, hidden: [Int], condition: Condition) -> Set<Int> {
-  claim before table_of(ascents, rule) {
-    identical(rule, condition.filter()) and any all_but(viewed, skipped) returned rest {
+  claim before passing(ascents, filter) {
+    identical(filter, condition.filter()) and any all_but(viewed, skipped) returned rest {
       identical(viewed, view) and skipped == hidden and identical(ascents, rest)
     }
   }
 
-  claim before db_query.build(_, filter, _, _, _) { identical(filter, filters.everything()) }
-  claim never uses db_query.table except [table_of]
+  claim never uses db_query.table except [passing]
 
   claim if succeeds {
     db_query.build returned _ and any db.Tx.all<Int>(_, _) returned ids {
@@ -65,6 +64,11 @@ fn all_but(view: View, skipped: [Int]) -> sql.Rows<Ascents> {
 // The filter is the table's rule, which the library doesn't limit, so a saved share may be of any
 // size.
 fn passing(ascents: sql.Rows<Ascents>, filter: Filter) -> sql.Rows<Accepted> {
+  claim before table_of(described, _) { identical(described, ascents) }
+  claim before table_of(_, rule) { identical(rule, filter) }
+  claim before db_query.build(_, further, _, _, _) { identical(further, filters.everything()) }
+  claim never uses db_query.table except [table_of]
+
   db_query
     .build("ascents", filters.everything(), [], _ => table_of(ascents, filter)).rows<Accepted>()
 }

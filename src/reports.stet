@@ -106,9 +106,10 @@ fn report(edit tx: Tx, view: View, choices: Choices) -> Report {
   // this view's share, and of the rest it wants just those that passed the condition that was
   // typed.
   claim before pyramid.build(entries, system) {
-    system == choices.system and any conditions.read(typed, read_in, _, _) returned wanted {
+    system == choices.system and any conditions.read(typed, read_in, read_for, _) returned wanted {
       typed == choices.condition
         and read_in == system
+        and identical(read_for, view)
         and any condition_sql.hidden_ids(_, limited) returned outside {
           identical(limited, view)
             and any condition_sql.accepted_ids(_, viewed, skipped, asked) returned ids {
